@@ -1,0 +1,21 @@
+# Notes
+
+## Open questions
+- **May a new item land beside the slot that was chosen?** There can be enough vacancies between two
+  walls, and still no push that clears the chosen slots, because a wide item can't be split. In
+  `.AA.`, nothing clears the middle two. The spec says "at chosen positions", so this is refused like
+  any other lack of room. A caller who would rather land nearby asks `nearest_fit` where.
+- **Who states the preference for ties?** Here the caller does, as left or right, and it's right if
+  they don't say. How far the items travel doesn't settle a tie.
+- **Does a wall fill slots, or stand between two?** Here it can do either: a wall of width 0 stands
+  between two slots, as a page break does.
+
+## Rules that must always hold
+1. Nothing overlaps, and nothing sticks out of the row.
+2. A push never loses, resizes or reorders my items, takes one across a wall, or moves a wall.
+3. My item lands on exactly the slots that I chose, and its neighbors go no further than they must.
+4. No other push would have moved fewer items, and a tie goes the way that I asked.
+5. I'm told that there's no room only if no push could make it. A refusal changes nothing.
+6. Applying a preview makes exactly the moves that I was shown, or else changes nothing.
+
+## Other rules
