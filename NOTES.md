@@ -19,3 +19,5 @@
 6. Applying a preview makes exactly the moves that I was shown, or else changes nothing.
 
 ## Other rules
+- Adding a wall of width 0 at an end of the row, or where there's one already, succeeds and adds
+  nothing.
