@@ -3,13 +3,16 @@
 
 pub module
 
-import ./layout/geometry { Block, in_the_way }
+import ./layout/geometry { Block, covering, has_wall, in_the_way }
 
 // Some adjacent slots, given by `start` and `width`. `end()` is the first slot after them.
 pub type Span = geometry.Span
 
+// What a slot is used for. An item or a wall comes with all the slots that it fills.
+pub type Slot = vacant | item(Span) | wall(Span)
+
 // Why a call was refused. A call that's refused changes nothing.
-pub type Refusal = too_narrow | outside_row | on_wall
+pub type Refusal = too_narrow | outside_row | on_wall | on_item
 
 pub Refusal is Shown {
   fn text(self) -> Text {
@@ -17,6 +20,7 @@ pub Refusal is Shown {
       :too_narrow => "the width is too small"
       :outside_row => "those slots aren't all in the row"
       :on_wall => "a wall is in the way"
+      :on_item => "an item is in the way"
     }
   }
 }
@@ -40,11 +44,51 @@ pub fn Row.new(size: Size) -> Row<T> {
 pub fn Row.add_wall(edit self, at: Int, width: Int = 1) fails Refusal {
   spot = @spot(at, width)
   run = in_the_way(@blocks, spot)
-  if run.low < run.high { fail :on_wall }
+  if has_wall(@blocks, run) { fail :on_wall }
+  if run.low < run.high { fail :on_item }
   if @blocks[run.low - 1].span() == spot { return }  // This wall of width 0 is already there.
 
   @blocks.insert(run.low, Block { start: spot.start, width: spot.width, is_wall: true })
   @values.insert(run.low, none)
+}
+
+// Puts an item on vacant slots.
+pub fn Row.place(edit self, take value: T, at: Int, width: Int = 1) fails Refusal {
+  if width < 1 { fail :too_narrow }
+  spot = @spot(at, width)
+  run = in_the_way(@blocks, spot)
+  if has_wall(@blocks, run) { fail :on_wall }
+  if run.low < run.high { fail :on_item }
+
+  @blocks.insert(run.low, Block { start: spot.start, width: spot.width, is_wall: false })
+  @values.insert(run.low, some(value))
+}
+
+// Takes out the item that fills a slot, if one does. Its slots become vacant, and nothing moves.
+pub fn Row.remove(edit self, slot: Int) -> T? {
+  index = try covering(@blocks, slot)
+  if @blocks[index].is_wall { return none }
+  @blocks.remove(index)
+  @values.remove(index)
+}
+
+// Returns the item that fills a slot, if one does. `if edit row.get(slot) is some(item)` changes it
+// in place.
+pub fn Row.get(self, slot: Int) -> edit T? {
+  index = try covering(@blocks, slot)
+  try @values[index]
+}
+
+// Says what a slot is used for, or returns none if the row has no such slot.
+pub fn Row.slot(self, slot: Int) -> Slot? {
+  if slot < 0 or slot >= @size { return none }
+  block = @blocks[covering(@blocks, slot) else return :vacant]
+  if block.is_wall { :wall(block.span()) } else { :item(block.span()) }
+}
+
+// Lists where the items are, from left to right.
+pub fn Row.items(self) -> List<Span> {
+  @blocks.filter(block => not block.is_wall).map(block => block.span())
 }
 
 // Lists the walls from left to right.

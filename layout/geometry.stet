@@ -24,3 +24,13 @@ pub fn in_the_way(blocks: [Block], spot: Span) -> Run {
   // A wall of width 0 is both before and after an empty spot in the same place.
   Run { low, high: max(low, high) }
 }
+
+pub fn has_wall(blocks: [Block], run: Run) -> Bool {
+  blocks[run.low..run.high].any(block => block.is_wall)
+}
+
+// Finds the index of the block that fills a slot.
+pub fn covering(blocks: [Block], slot: Int) -> Size? {
+  index = blocks.partition_point(block => block.end() <= slot)
+  if index < blocks.size and blocks[index].start <= slot { index } else { none }
+}
