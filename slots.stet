@@ -4,6 +4,8 @@
 pub module
 
 import ./layout/geometry { Block, covering, has_wall, in_the_way }
+import ./layout/moves { push_and_insert }
+import ./layout/search { best_push }
 
 // Some adjacent slots, given by `start` and `width`. `end()` is the first slot after them.
 pub type Span = geometry.Span
@@ -11,8 +13,12 @@ pub type Span = geometry.Span
 // What a slot is used for. An item or a wall comes with all the slots that it fills.
 pub type Slot = vacant | item(Span) | wall(Span)
 
+// Settles a tie. Of the pushes that move the fewest items, the one that sends the most of them this
+// way is chosen.
+pub type Direction = left | right
+
 // Why a call was refused. A call that's refused changes nothing.
-pub type Refusal = too_narrow | outside_row | on_wall | on_item
+pub type Refusal = too_narrow | outside_row | on_wall | on_item | no_room
 
 pub Refusal is Shown {
   fn text(self) -> Text {
@@ -21,6 +27,7 @@ pub Refusal is Shown {
       :outside_row => "those slots aren't all in the row"
       :on_wall => "a wall is in the way"
       :on_item => "an item is in the way"
+      :no_room => "no push can clear those slots"
     }
   }
 }
@@ -52,16 +59,17 @@ pub fn Row.add_wall(edit self, at: Int, width: Int = 1) fails Refusal {
   @values.insert(run.low, none)
 }
 
-// Puts an item on vacant slots.
-pub fn Row.place(edit self, take value: T, at: Int, width: Int = 1) fails Refusal {
+// Puts an item on the `width` slots that start with `at`, and pushes others out of its way.
+pub fn Row.place(edit self, take value: T, at: Int, width: Int = 1, prefer: Direction = :right)
+    fails Refusal {
   if width < 1 { fail :too_narrow }
   spot = @spot(at, width)
   run = in_the_way(@blocks, spot)
   if has_wall(@blocks, run) { fail :on_wall }
-  if run.low < run.high { fail :on_item }
+  push = best_push(@blocks, spot, run, prefer == :left) else fail :no_room
 
-  @blocks.insert(run.low, Block { start: spot.start, width: spot.width, is_wall: false })
-  @values.insert(run.low, some(value))
+  push_and_insert(edit @blocks, spot, push)
+  @values.insert(push.split, some(value))
 }
 
 // Takes out the item that fills a slot, if one does. Its slots become vacant, and nothing moves.
