@@ -1,0 +1,93 @@
+import slots { Direction, Row }
+import ./model { Model, Piece, all_models }
+
+fn row_of(model: Model) -> Row<Char> {
+  var row = Row<Char>.new(model.size)
+  for piece in model.pieces {
+    if piece.name == '#' {
+      row.add_wall(piece.start, piece.width)
+    } else {
+      row.place(piece.name, piece.start, piece.width)
+    }
+  }
+
+  row
+}
+
+fn model_of(row: Row<Char>) -> Model {
+  var model = Model { size: row.size }
+  for wall in row.walls() {
+    model.add(Piece { name: '#', start: wall.start, width: wall.width })
+  }
+
+  for item in row.items() {
+    name = row.get(item.start) else panic("a listed item has no value")
+    model.add(Piece { name, start: item.start, width: item.width })
+  }
+
+  model
+}
+
+// Places an item in both, and expects the same row.
+fn place_in_both(edit row: Row<Char>, edit model: Model, item: Piece, prefer: Direction) {
+  if model.placed(item, prefer) is some(next) {
+    row.place(item.name, item.start, item.width, prefer)
+    model = next
+  } else {
+    expect row.place(item.name, item.start, item.width, prefer) fails _
+  }
+
+  expect model_of(row) == model
+}
+
+fn try_every_spot(original: Model) {
+  original_row = row_of(original)
+  for start in 0..original.size {
+    for width in 1..=original.size - start {
+      for prefer in Direction.all {
+        var row = copy original_row, model = copy original
+        place_in_both(edit row, edit model, Piece { name: 'X', start, width }, prefer)
+      }
+    }
+  }
+}
+
+test "every placement in every row of up to 5 slots" {
+  for model in all_models(each(1..=5), [0, 1, 2]) { try_every_spot(model) }
+}
+
+test "every placement in every row of up to 8 slots that has no walls" {
+  for model in all_models(each(6..=8), []) { try_every_spot(model) }
+}
+
+type Position = Int where -1 <= it <= 12
+type Width = Int where 0 <= it <= 4
+type Step = place(Position, Width, Direction) | remove(Position) | add_wall(Position, Width)
+
+test "any series of calls agrees with the model" (steps: List<Step>) {
+  var row = Row<Char>.new(12), model = Model { size: 12 }
+  for number, step in steps {
+    match step {
+      :place(start, width, prefer) => {
+        name = Char.of(u32('a' + number)) else panic("too many steps to name")
+        place_in_both(edit row, edit model, Piece { name, start, width }, prefer)
+      }
+      :remove(slot) => {
+        index = model.pieces.find_where(piece => piece.name != '#' and piece.overlaps(slot, 1))
+        expect row.remove(slot) == index.map(found => model.pieces.remove(found).name)
+      }
+      :add_wall(start, width) => {
+        is_inside = 0 <= start <= model.size - width
+        if is_inside and not model.pieces.any(piece => piece.overlaps(start, width)) {
+          row.add_wall(start, width)
+          wall = Piece { name: '#', start, width }
+          if wall.overlaps(0, model.size) and not model.pieces.has(wall) { model.add(wall) }
+        } else {
+          expect row.add_wall(start, width) fails _
+        }
+      }
+    }
+
+    expect model_of(row) == model
+  }
+}
