@@ -21,3 +21,5 @@
 ## Other rules
 - Adding a wall of width 0 at an end of the row, or where there's one already, succeeds and adds
   nothing.
+- A plan names positions and not items. It still applies if an item that it moves has been swapped
+  for another of the same width.

@@ -4,8 +4,8 @@
 pub module
 
 import ./layout/geometry { Block, covering, has_wall, in_the_way }
-import ./layout/moves { push_and_insert }
-import ./layout/search { best_push }
+import ./layout/moves { list_moves, push_and_insert }
+import ./layout/search { Push, best_push }
 
 // Some adjacent slots, given by `start` and `width`. `end()` is the first slot after them.
 pub type Span = geometry.Span
@@ -17,8 +17,15 @@ pub type Slot = vacant | item(Span) | wall(Span)
 // way is chosen.
 pub type Direction = left | right
 
+// The item that starts at slot `from`, and is `width` slots wide, will start at slot `to`.
+pub type Move = moves.Move
+
+// What it takes to put an item on a spot. If the moves are made one at a time, in this order, no
+// item ever lands on another.
+pub data Plan { spot: Span, prefer: Direction, moves: List<Move> }
+
 // Why a call was refused. A call that's refused changes nothing.
-pub type Refusal = too_narrow | outside_row | on_wall | on_item | no_room
+pub type Refusal = too_narrow | outside_row | on_wall | on_item | no_room | stale_plan
 
 pub Refusal is Shown {
   fn text(self) -> Text {
@@ -28,6 +35,7 @@ pub Refusal is Shown {
       :on_wall => "a wall is in the way"
       :on_item => "an item is in the way"
       :no_room => "no push can clear those slots"
+      :stale_plan => "the row has changed since the preview"
     }
   }
 }
@@ -59,17 +67,34 @@ pub fn Row.add_wall(edit self, at: Int, width: Int = 1) fails Refusal {
   @values.insert(run.low, none)
 }
 
-// Puts an item on the `width` slots that start with `at`, and pushes others out of its way.
-pub fn Row.place(edit self, take value: T, at: Int, width: Int = 1, prefer: Direction = :right)
+// Works out how to clear the `width` slots that start with `at`, by moving the fewest items.
+pub fn Row.preview(self, at: Int, width: Int = 1, prefer: Direction = :right) -> Plan
     fails Refusal {
-  if width < 1 { fail :too_narrow }
   spot = @spot(at, width)
-  run = in_the_way(@blocks, spot)
-  if has_wall(@blocks, run) { fail :on_wall }
-  push = best_push(@blocks, spot, run, prefer == :left) else fail :no_room
+  Plan { spot, prefer, moves: list_moves(@blocks, spot, @find_push(spot, prefer)) }
+}
 
-  push_and_insert(edit @blocks, spot, push)
+// Makes a plan's moves, and puts an item on its spot. It fails with :stale_plan unless a preview
+// would give the same plan now.
+pub fn Row.apply(edit self, plan: Plan, take value: T) fails Refusal {
+  push = @find_push(plan.spot, plan.prefer) catch _ { fail :stale_plan }
+  if list_moves(@blocks, plan.spot, push) != plan.moves { fail :stale_plan }
+
+  push_and_insert(edit @blocks, plan.spot, push)
   @values.insert(push.split, some(value))
+}
+
+// Previews and applies in one call, and returns the moves that it made.
+pub fn Row.place(
+  edit self,
+  take value: T,
+  at: Int,
+  width: Int = 1,
+  prefer: Direction = :right,
+) -> ignorable List<Move> fails Refusal {
+  plan = @preview(at, width, prefer)
+  @apply(plan, value)
+  plan.moves
 }
 
 // Takes out the item that fills a slot, if one does. Its slots become vacant, and nothing moves.
@@ -109,4 +134,12 @@ fn Row.spot(self, at: Int, width: Int) -> Span fails Refusal {
   if width < 0 { fail :too_narrow }
   if at < 0 or at > @size - width { fail :outside_row }
   Span { start: at, width }
+}
+
+fn Row.find_push(self, spot: Span, prefer: Direction) -> Push fails Refusal {
+  if spot.width < 1 { fail :too_narrow }
+  if spot.end() > @size { fail :outside_row }
+  run = in_the_way(@blocks, spot)
+  if has_wall(@blocks, run) { fail :on_wall }
+  best_push(@blocks, spot, run, prefer == :left) else fail :no_room
 }

@@ -1,4 +1,4 @@
-import slots { Direction, Row }
+import slots { Direction, Move, Row }
 import ./model { Model, Piece, all_models }
 
 fn row_of(model: Model) -> Row<Char> {
@@ -28,11 +28,26 @@ fn model_of(row: Row<Char>) -> Model {
   model
 }
 
+// Even on its own, a move neither lands on nor passes anything.
+fn make_move(edit model: Model, move: Move) {
+  index = model.pieces.find_where(piece => piece.name != '#' and piece.start == move.from)
+    else panic("no item starts where the move does")
+  piece = model.pieces.remove(index)
+  expect piece.width == move.width and move.to != move.from
+
+  swept = (move.to - move.from).abs() + move.width
+  expect not model.pieces.any(other => other.overlaps(min(move.from, move.to), swept))
+  model.add(Piece { ..piece, start: move.to })
+}
+
 // Places an item in both, and expects the same row.
 fn place_in_both(edit row: Row<Char>, edit model: Model, item: Piece, prefer: Direction) {
   if model.placed(item, prefer) is some(next) {
-    row.place(item.name, item.start, item.width, prefer)
-    model = next
+    plan = row.preview(item.start, item.width, prefer)
+    row.apply(plan, item.name)
+    for move in plan.moves { make_move(edit model, move) }
+    model.add(item)
+    expect model == next
   } else {
     expect row.place(item.name, item.start, item.width, prefer) fails _
   }

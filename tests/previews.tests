@@ -1,0 +1,59 @@
+import slots { Move, Plan, Span }
+import ./pictures { picture_of, row_of }
+
+test "a preview lists the moves, outermost first, and applying it makes them" {
+  var row = row_of(".abCCd.")
+  plan = row.preview(2, 2)
+  expect plan.moves == [
+    Move { from: 1, to: 0, width: 1 },
+    Move { from: 2, to: 1, width: 1 },
+    Move { from: 5, to: 6, width: 1 },
+    Move { from: 3, to: 4, width: 2 },
+  ]
+
+  row.apply(plan, 'X')
+  expect picture_of(row) == "abXXCCd"
+}
+
+test "place returns the moves that it made" {
+  var row = row_of("a..")
+  expect row.place('x', 0) == [Move { from: 0, to: 1, width: 1 }]
+  expect row.place('y', 2).is_empty()
+}
+
+test "a plan is refused once the row calls for other moves, or has no room" {
+  plan = row_of("ab..").preview(0)
+  picture = each("abc.", "a...", ".b..", "AA..", "ab|..", "ab#.", "#b..", "ab", "")
+  var row = row_of(picture)
+  expect row.apply(plan, 'X') fails :stale_plan
+  expect picture_of(row) == picture
+}
+
+test "a plan with no moves is refused once its spot is taken" {
+  var row = row_of("...")
+  plan = row.preview(1)
+  row.apply(plan, 'x')
+  expect row.apply(plan, 'y') fails :stale_plan
+}
+
+test "a plan outlives a change that doesn't affect it" {
+  var row = row_of("ab...")
+  plan = row.preview(0)
+  row.place('c', 4)
+  row.apply(plan, 'X')
+  expect picture_of(row) == "Xab.c"
+}
+
+test "a plan that has been altered is refused" {
+  var row = row_of("a...")
+  plan = row.preview(0)
+  altered = each(
+    Plan { ..plan, moves: [] },
+    Plan { ..plan, moves: [Move { from: 0, to: 3, width: 1 }] },
+    Plan { ..plan, spot: Span { start: 2, width: 0 }, moves: [] },
+    Plan { ..plan, spot: Span { start: 9, width: 1 }, moves: [] },
+  )
+
+  expect row.apply(altered, 'X') fails :stale_plan
+  expect picture_of(row) == "a..."
+}
