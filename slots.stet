@@ -3,6 +3,7 @@
 
 pub module
 
+import ./layout/fit { nearest_start }
 import ./layout/geometry { Block, covering, has_wall, in_the_way }
 import ./layout/moves { list_moves, push_and_insert }
 import ./layout/search { Push, best_push }
@@ -95,6 +96,16 @@ pub fn Row.place(
   plan = @preview(at, width, prefer)
   @apply(plan, value)
   plan.moves
+}
+
+// Returns the start nearest to slot `at` where an item can be placed, between the same two walls.
+// It fails with :no_room only if they have fewer than `width` vacancies between them.
+pub fn Row.nearest_fit(self, at: Int, width: Int = 1, prefer: Direction = :right) -> Size
+    fails Refusal {
+  if width < 1 { fail :too_narrow }
+  slot = @slot(at) else fail :outside_row
+  if slot is :wall(_) { fail :on_wall }
+  nearest_start(@blocks, at, width, prefer == :left) else fail :no_room
 }
 
 // Takes out the item that fills a slot, if one does. Its slots become vacant, and nothing moves.

@@ -75,6 +75,30 @@ test "every placement in every row of up to 8 slots that has no walls" {
   for model in all_models(each(6..=8), []) { try_every_spot(model) }
 }
 
+// Tries every start that no wall separates from the slot.
+fn nearest_by_trial(model: Model, slot: Int, width: Int, prefer: Direction) -> Int? {
+  walls = model.pieces.filter(piece => piece.name == '#')
+  starts = List.filled_by(model.size, start => start).filter(start => {
+    is_cut_off = walls.any(wall => wall.overlaps(min(start, slot), (start - slot).abs() + 1))
+    not is_cut_off and model.placed(Piece { name: 'X', start, width }, prefer) is not none
+  })
+
+  starts.min_by(start => ((start - slot).abs(), if prefer == :left { start } else { -start }))
+}
+
+test "the nearest fit from every slot of every small row" {
+  prefer = each(Direction.all)
+  for model in all_models(5, [0, 1, 2]) + all_models(7, []) {
+    row = row_of(model)
+    for slot in 0..model.size {
+      for width in 1..=model.size {
+        found = some(Int(row.nearest_fit(slot, width, prefer))) catch _ { none }
+        expect found == nearest_by_trial(model, slot, width, prefer)
+      }
+    }
+  }
+}
+
 type Position = Int where -1 <= it <= 12
 type Width = Int where 0 <= it <= 4
 type Step = place(Position, Width, Direction) | remove(Position) | add_wall(Position, Width)

@@ -1,0 +1,29 @@
+// Finds where an item can go, if it can't go exactly where it was aimed.
+import ./geometry { Block }
+
+// Returns the start nearest to `slot` that a push can clear, between the same two walls. Returns
+// none if they have too few vacancies between them. The slot is in the row, and isn't a wall.
+pub fn nearest_start(blocks: [Block], slot: Size, width: Int, prefers_left: Bool) -> Size? {
+  left_wall = blocks.find_last_where(block => block.is_wall and block.end() <= slot)
+    else panic("a row starts with a wall")
+  right_wall = blocks.find_where(block => block.is_wall and block.start > slot)
+    else panic("a row ends with a wall")
+
+  items = blocks[left_wall + 1..right_wall]
+  var lowest = blocks[left_wall].end()
+  vacancies = blocks[right_wall].start - lowest - items.sum(item => item.width)
+  if vacancies < width { return none }
+  spare = vacancies - width
+
+  // With the items before it packed against the left wall, the new one starts at `lowest`. From
+  // there it can slide right by as many vacancies as are spare.
+  var best = slot.clamp(lowest, lowest + spare)
+  for item in items {
+    lowest += item.width
+    start = slot.clamp(lowest, lowest + spare)
+    gain = (best - slot).abs() - (start - slot).abs()
+    if gain > 0 or (gain == 0 and not prefers_left) { best = start }
+  }
+
+  best
+}

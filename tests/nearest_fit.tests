@@ -1,0 +1,24 @@
+import ./pictures { row_of }
+
+test "a spot that can be cleared is its own nearest fit" {
+  expect row_of(".ab.").nearest_fit(1, 2) == 1
+}
+
+test "a spot that overhangs a wall or the row's end slides back" {
+  row = row_of("a...#....")
+  expect row.nearest_fit(3, 3) == 1 and row.nearest_fit(8, 3) == 6
+}
+
+test "a spot inside a wide item goes to its nearer side, or else the preferred one" {
+  expect row_of("AAA.").nearest_fit(1, 1, :right) == 0
+  expect row_of(".AA.").nearest_fit(1, 2, :left) == 0
+  expect row_of(".AA.").nearest_fit(1, 2, :right) == 2
+}
+
+test "it says why there's no fit" {
+  row = row_of("a.#....")
+  expect row.nearest_fit(1, each(2, Int.max_value())) fails :no_room
+  expect row.nearest_fit(2) fails :on_wall
+  expect row.nearest_fit(each(Int.min_value(), -1, 7, Int.max_value())) fails :outside_row
+  expect row.nearest_fit(1, each(0, Int.min_value())) fails :too_narrow
+}
