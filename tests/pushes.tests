@@ -75,3 +75,12 @@ test "the longest row works like any other" {
   expect row.slot(row.size - 1) == :item(Span { start: 3 * quarter, width: quarter })
   expect row.place('Y', 0, each(1, row.size)) fails :no_room
 }
+
+// Measuring each split on its own would take some ten billion steps here.
+test "a very wide item is placed among very many" {
+  count = 100_000
+  var row = Row<Int>.new(3 * count)
+  for number in 0..count { row.place(number, count + number) }
+  expect row.place(-1, count + 10, count - 30).size == count - 20
+  expect row.get(30) == 0 and row.get(2 * count - 1) == count - 1
+}
