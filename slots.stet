@@ -4,7 +4,7 @@
 pub module
 
 import ./layout/fit { nearest_start }
-import ./layout/geometry { Block, covering, has_wall, in_the_way }
+import ./layout/geometry { Block, covering, has_wall, in_the_way, is_layout }
 import ./layout/moves { list_moves, push_and_insert }
 import ./layout/search { Push, best_push }
 
@@ -49,6 +49,11 @@ pub type Row<T: Owned> {
   // The value of each block, which is none for a wall.
   values: List<T?>,
 }
+  // Nothing overlaps, and nothing sticks out of the row.
+  claim is_layout(@blocks) and @blocks[0].end() == 0
+  claim @blocks[@blocks.size - 1].start == @size and @blocks[@blocks.size - 1].width == 0
+  claim @values.size == @blocks.size
+  claim every i, block in @blocks { block.is_wall == (@values[i] is none) }
 
 // Makes a row of vacant slots.
 pub fn Row.new(size: Size) -> Row<T> {

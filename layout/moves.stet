@@ -1,12 +1,14 @@
 // Lists a push's moves, and carries them out.
-import ./geometry { Block, Span }
-import ./search { Push }
+import ./geometry { Block, Span, is_layout }
+import ./search { Push, filled, is_push, packed_start }
 
 // The item that starts at slot `from` will start at `to`.
 pub data Move { from: Size, to: Size, width: Size }
 
 // On each side the outermost item goes first, so that no move lands on an item that has yet to go.
 pub fn list_moves(blocks: [Block], spot: Span, push: Push) -> List<Move> {
+  proved require is_push(blocks, spot, push)
+
   starts = new_starts(blocks, spot, push)
   List.filled_by(push.count(), turn => {
     index = mover(push, turn)
@@ -22,6 +24,14 @@ fn mover(push: Push, turn: Int) -> Int {
 
 // Packs the pushed items against the spot, and puts a new item's block on it.
 pub fn push_and_insert(edit blocks: List<Block>, spot: Span, push: Push) {
+  proved require is_layout(blocks) and spot.width > 0 and is_push(blocks, spot, push)
+  claim is_layout(blocks) and blocks.size == old blocks.size + 1
+  claim blocks[push.split] == Block { start: spot.start, width: spot.width, is_wall: false }
+  claim every i in 0..push.split { is_pushed_block(old blocks, spot, push, i, blocks[i]) }
+  claim every i in push.split + 1..blocks.size {
+    is_pushed_block(old blocks, spot, push, i - 1, blocks[i])
+  }
+
   starts = new_starts(blocks, spot, push)
   for offset, start in starts { blocks[push.first + offset].start = start }
   blocks.insert(push.split, Block { start: spot.start, width: spot.width, is_wall: false })
@@ -29,13 +39,48 @@ pub fn push_and_insert(edit blocks: List<Block>, spot: Span, push: Push) {
 
 // Where each pushed item ends up, from left to right.
 fn new_starts(blocks: [Block], spot: Span, push: Push) -> List<Size> {
+  proved require is_push(blocks, spot, push)
+  claim result.size == push.count()
+  claim every n, start in result {
+    start == packed_start(blocks, spot, push.split, push.first + n)
+  }
+
   var starts = List<Size>(), edge: Int = spot.start
-  for index in push.first..push.split { edge -= blocks[index].width }
+  for index in push.first..push.split {
+    invariant edge == spot.start - (filled(blocks, index) - filled(blocks, push.first))
+
+    edge -= blocks[index].width
+  }
+
   for index in push.first..push.last {
+    invariant starts.size == index - push.first
+    invariant every n, start in starts {
+      start == packed_start(blocks, spot, push.split, push.first + n)
+    }
+
+    invariant edge + (if index == push.split { spot.width } else { 0 })
+      == packed_start(blocks, spot, push.split, index)
+
     if index == push.split { edge += spot.width }
     starts.push(edge)
     edge += blocks[index].width
   }
 
   starts
+}
+
+// `after` is what a push makes of the block at an index.
+pub spec fn is_pushed_block(
+  blocks: [Block],
+  spot: Span,
+  push: Push,
+  index: Int,
+  after: Block,
+) -> Bool {
+  before = blocks.get(index) else return false
+  is_moved = push.first <= index < push.last
+  after.width == before.width
+    and after.is_wall == before.is_wall
+    and after.start
+      == if is_moved { packed_start(blocks, spot, push.split, index) } else { before.start }
 }

@@ -4,7 +4,7 @@
 // left of the spot, and the rest end up right of it. Only the splits among the items that are in
 // the way are worth trying. Sending one more of those to a side never makes the push on that side
 // reach less far, so one sweep in each direction measures every split.
-import ./geometry { Block, Run, Span }
+import ./geometry { Block, Run, Span, is_layout, is_run_at }
 
 // The items in first..split move left, and those in split..last move right.
 pub data Push { first: Size, split: Size, last: Size }
@@ -13,11 +13,16 @@ pub fn Push.count(self) -> Int { @last - @first }
 
 // Returns none if no push clears the spot. `run` is what's in its way, and has no wall.
 pub fn best_push(blocks: [Block], spot: Span, run: Run, prefers_left: Bool) -> Push? {
+  proved require is_searchable(blocks, spot, run)
+  claim if result is some(found) { is_push(blocks, spot, found) }
+
   firsts = left_reaches(blocks, spot, run)
   lasts = right_reaches(blocks, spot, run)
 
   var best: Push? = none
   for split in run.low..run.high + 1 {
+    invariant if best is some(found) { is_push(blocks, spot, found) }
+
     first = firsts.get(split - run.low) else continue
     last = lasts.get(run.high - split) else continue
     push = Push { first, split, last }
@@ -36,11 +41,22 @@ fn is_better(later: Push, earlier: Push, prefers_left: Bool) -> Bool {
 // Entry n is `first` for the push that sends n of the run's items left. The list stops where a wall
 // would have to move.
 fn left_reaches(blocks: [Block], spot: Span, run: Run) -> List<Size> {
+  proved require is_searchable(blocks, spot, run)
+  claim every n, reach in result { reaches_left(blocks, spot, run.low + n, reach) }
+
   var firsts: List<Size> = [run.low], first = run.low
   var edge: Int = spot.start  // Where the moved items start, once they're packed against the spot.
   for index in run.low..run.high {
+    invariant firsts.size == index - run.low + 1
+    invariant every n, reach in firsts { reaches_left(blocks, spot, run.low + n, reach) }
+    invariant reaches_left(blocks, spot, index, first)
+    invariant edge == spot.start - (filled(blocks, index) - filled(blocks, first))
+
     edge -= blocks[index].width
     while blocks[first - 1].end() > edge {
+      invariant 0 < first <= index and are_pushed(blocks, spot, index + 1, first, index + 1)
+      invariant edge == spot.start - (filled(blocks, index + 1) - filled(blocks, first))
+
       if blocks[first - 1].is_wall { return firsts }
       first -= 1
       edge -= blocks[first].width
@@ -54,11 +70,22 @@ fn left_reaches(blocks: [Block], spot: Span, run: Run) -> List<Size> {
 
 // The mirror image: entry n is `last` for the push that sends n of the run's items right.
 fn right_reaches(blocks: [Block], spot: Span, run: Run) -> List<Size> {
+  proved require is_searchable(blocks, spot, run)
+  claim every n, reach in result { reaches_right(blocks, spot, run.high - n, reach) }
+
   var lasts: List<Size> = [run.high], last = run.high
   var edge = spot.end()
   for index in reverse run.low..run.high {
+    invariant lasts.size == run.high - index + 1
+    invariant every n, reach in lasts { reaches_right(blocks, spot, run.high - n, reach) }
+    invariant reaches_right(blocks, spot, index, last)
+    invariant edge == packed_start(blocks, spot, index, last)
+
     edge += blocks[index].width
     while blocks[last].start < edge {
+      invariant index < last < blocks.size and are_pushed(blocks, spot, index, index, last)
+      invariant edge == packed_start(blocks, spot, index, last)
+
       if blocks[last].is_wall { return lasts }
       edge += blocks[last].width
       last += 1
@@ -68,4 +95,56 @@ fn right_reaches(blocks: [Block], spot: Span, run: Run) -> List<Size> {
   }
 
   lasts
+}
+
+// The spot is inside the row, and only the run's items are in its way.
+pub spec fn is_searchable(blocks: [Block], spot: Span, run: Run) -> Bool {
+  is_layout(blocks)
+    and spot.width > 0
+    and is_run_at(blocks, spot, run)
+    and 0 < run.low
+    and run.high < blocks.size
+    and every i in run.low..run.high { not blocks[i].is_wall }
+}
+
+// How many slots are filled by the blocks before an index.
+pub spec fn filled(blocks: [Block], index: Int) -> Int {
+  if 0 < index <= blocks.size { filled(blocks, index - 1) + blocks[index - 1].width } else { 0 }
+}
+
+// Where a block would start if every block were packed against its side of the spot.
+pub spec fn packed_start(blocks: [Block], spot: Span, split: Int, index: Int) -> Int {
+  side = if index < split { spot.start } else { spot.end() }
+  side + filled(blocks, index) - filled(blocks, split)
+}
+
+// Where this block stands, it leaves too little room for those between it and the spot.
+pub spec fn must_move(blocks: [Block], spot: Span, split: Int, index: Int) -> Bool {
+  packed = packed_start(blocks, spot, split, index)
+  0 <= index < blocks.size
+    and if index < split { packed < blocks[index].start } else { blocks[index].start < packed }
+}
+
+// The blocks in from..to are all items that must move.
+pub spec fn are_pushed(blocks: [Block], spot: Span, split: Int, from: Int, to: Int) -> Bool {
+  0 <= from <= to <= blocks.size
+    and every i in from..to { not blocks[i].is_wall and must_move(blocks, spot, split, i) }
+}
+
+pub spec fn reaches_left(blocks: [Block], spot: Span, split: Int, first: Int) -> Bool {
+  0 < first
+    and are_pushed(blocks, spot, split, first, split)
+    and not must_move(blocks, spot, split, first - 1)
+}
+
+pub spec fn reaches_right(blocks: [Block], spot: Span, split: Int, last: Int) -> Bool {
+  last < blocks.size
+    and are_pushed(blocks, spot, split, split, last)
+    and not must_move(blocks, spot, split, last)
+}
+
+// On each side, the push takes the items that must move, and stops at a block that needn't.
+pub spec fn is_push(blocks: [Block], spot: Span, push: Push) -> Bool {
+  reaches_left(blocks, spot, push.split, push.first)
+    and reaches_right(blocks, spot, push.split, push.last)
 }
