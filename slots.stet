@@ -5,7 +5,8 @@ pub module
 
 import ./layout/fit { nearest_start }
 import ./layout/geometry { Block, covering, has_wall, in_the_way, is_layout }
-import ./layout/moves { list_moves, push_and_insert }
+import ./layout/moves { are_the_moves, list_moves, push_and_insert }
+import ./layout/rules { is_clearing, is_snug }
 import ./layout/search { Push, best_push }
 
 // Some adjacent slots, given by `start` and `width`. `end()` is the first slot after them.
@@ -83,11 +84,20 @@ pub fn Row.preview(self, at: Int, width: Int = 1, prefer: Direction = :right) ->
 // Makes a plan's moves, and puts an item on its spot. It fails with :stale_plan unless a preview
 // would give the same plan now.
 pub fn Row.apply(edit self, plan: Plan, take value: T) fails Refusal {
+  claim if fails { identical(self, old self) }
+  claim if succeeds {
+    @is_after_placing(old self, old value, plan.spot, plan.moves)
+  }
+
   push = @find_push(plan.spot, plan.prefer) catch _ { fail :stale_plan }
   if list_moves(@blocks, plan.spot, push) != plan.moves { fail :stale_plan }
 
   push_and_insert(edit @blocks, plan.spot, push)
   @values.insert(push.split, some(value))
+
+  spec others = @blocks.without(push.split)
+  proof moves.push_clears_the_spot(old @blocks, others, plan.spot, push)
+  proof moves.push_makes_its_moves(old @blocks, others, plan.spot, push, plan.moves)
 }
 
 // Previews and applies in one call, and returns the moves that it made.
@@ -98,6 +108,11 @@ pub fn Row.place(
   width: Int = 1,
   prefer: Direction = :right,
 ) -> ignorable List<Move> fails Refusal {
+  claim if fails { identical(self, old self) }
+  claim if succeeds {
+    @is_after_placing(old self, old value, Span { start: at, width }, result)
+  }
+
   plan = @preview(at, width, prefer)
   @apply(plan, value)
   plan.moves
@@ -158,4 +173,17 @@ fn Row.find_push(self, spot: Span, prefer: Direction) -> Push fails Refusal {
   run = in_the_way(@blocks, spot)
   if has_wall(@blocks, run) { fail :on_wall }
   best_push(@blocks, spot, run, prefer == :left) else fail :no_room
+}
+
+// This row is `before` with a new item on the spot. The others have kept their values, widths and
+// order, and have made just these moves, which take them no further than they have to go.
+spec fn Row.is_after_placing(self, before: Row<T>, value: T, spot: Span, made: [Move]) -> Bool {
+  index = covering(@blocks, spot.start) else return false
+  others = @blocks.without(index)
+  @blocks[index].span() == spot
+    and identical(@values[index], some(value))
+    and identical(@values.without(index), before.values)
+    and is_clearing(before.blocks, others, spot)
+    and is_snug(before.blocks, others, spot)
+    and are_the_moves(before.blocks, others, made)
 }

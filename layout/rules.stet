@@ -1,0 +1,35 @@
+// What the package promises about a push, in terms of the blocks before and after it. Nothing here
+// depends on how a push is found. `after` leaves out the new item.
+import ./geometry { Block, Span, is_in_order, overlaps }
+
+// Any legal way to clear a spot: the same blocks in the same order, with the walls where they were.
+pub spec fn is_clearing(before: [Block], after: [Block], spot: Span) -> Bool {
+  after.size == before.size and is_in_order(after) and every i in 0..before.size {
+    after[i].width == before[i].width
+      and after[i].is_wall == before[i].is_wall
+      and (not before[i].is_wall or after[i].start == before[i].start)
+      and not overlaps(after[i], spot)
+  }
+}
+
+// How far a block moves. It's negative for a move to the left.
+pub spec fn shift(before: [Block], after: [Block], index: Int) -> Int {
+  if 0 <= index < min(before.size, after.size) {
+    after[index].start - before[index].start
+  } else {
+    0
+  }
+}
+
+// Each item that moves still touches whatever pushed it.
+pub spec fn is_snug(before: [Block], after: [Block], spot: Span) -> Bool {
+  every i in 1..after.size - 1 {
+    if shift(before, after, i) < 0 {
+      after[i].end() == spot.start
+        or (after[i].end() == after[i + 1].start and shift(before, after, i + 1) < 0)
+    } else if shift(before, after, i) > 0 {
+      after[i].start == spot.end()
+        or (after[i].start == after[i - 1].end() and shift(before, after, i - 1) > 0)
+    }
+  }
+}
