@@ -15,9 +15,9 @@ pub type Span = geometry.Span
 // What a slot is used for. An item or a wall comes with all the slots that it fills.
 pub type Slot = vacant | item(Span) | wall(Span)
 
-// Settles a tie. Of the pushes that move the fewest items, the one that sends the most of them this
-// way is chosen.
-pub type Direction = left | right
+// Either :left or :right. It settles a tie: of the pushes that move the fewest items, the one that
+// sends the most of them this way is chosen.
+pub type Direction = geometry.Direction
 
 // The item that starts at slot `from`, and is `width` slots wide, will start at slot `to`.
 pub type Move = moves.Move
@@ -125,7 +125,7 @@ pub fn Row.nearest_fit(self, at: Int, width: Int = 1, prefer: Direction = :right
   if width < 1 { fail :too_narrow }
   slot = @slot(at) else fail :outside_row
   if slot is :wall(_) { fail :on_wall }
-  nearest_start(@blocks, at, width, prefer == :left) else fail :no_room
+  nearest_start(@blocks, at, width, prefer) else fail :no_room
 }
 
 // Takes out the item that fills a slot, if one does. Its slots become vacant, and nothing moves.
@@ -172,7 +172,7 @@ fn Row.find_push(self, spot: Span, prefer: Direction) -> Push fails Refusal {
   if spot.end() > @size { fail :outside_row }
   run = in_the_way(@blocks, spot)
   if has_wall(@blocks, run) { fail :on_wall }
-  best_push(@blocks, spot, run, prefer == :left) else fail :no_room
+  best_push(@blocks, spot, run, prefer) else fail :no_room
 }
 
 // This row is `before` with a new item on the spot. The others have kept their values, widths and

@@ -1,9 +1,9 @@
 // Finds where an item can go, if it can't go exactly where it was aimed.
-import ./geometry { Block }
+import ./geometry { Block, Direction }
 
 // Returns the start nearest to `slot` that a push can clear, between the same two walls. Returns
 // none if they have too few vacancies between them. The slot is in the row, and isn't a wall.
-pub fn nearest_start(blocks: [Block], slot: Size, width: Int, prefers_left: Bool) -> Size? {
+pub fn nearest_start(blocks: [Block], slot: Size, width: Int, prefer: Direction) -> Size? {
   left_wall = blocks.find_last_where(block => block.is_wall and block.end() <= slot)
     else panic("a row starts with a wall")
   right_wall = blocks.find_where(block => block.is_wall and block.start > slot)
@@ -22,7 +22,7 @@ pub fn nearest_start(blocks: [Block], slot: Size, width: Int, prefers_left: Bool
     lowest += item.width
     start = slot.clamp(lowest, lowest + spare)
     gain = (best - slot).abs() - (start - slot).abs()
-    if gain > 0 or (gain == 0 and not prefers_left) { best = start }
+    if gain > 0 or (gain == 0 and prefer == :right) { best = start }
   }
 
   best

@@ -1,5 +1,7 @@
 // Where the items and walls of a row stand. Vacancies aren't stored: they're what lies between.
 
+pub type Direction = left | right
+
 // The slots from start up to, but not including, start + width.
 pub data Span { start: Size, width: Size }
 

@@ -4,15 +4,22 @@
 // left of the spot, and the rest end up right of it. Only the splits among the items that are in
 // the way are worth trying. Sending one more of those to a side never makes the push on that side
 // reach less far, so one sweep in each direction measures every split.
-import ./geometry { Block, Run, Span, is_layout, is_run_at }
+import ./geometry { Block, Direction, Run, Span, is_layout, is_run_at }
 
 // The items in first..split move left, and those in split..last move right.
 pub data Push { first: Size, split: Size, last: Size }
 
 pub fn Push.count(self) -> Int { @last - @first }
 
+pub fn Push.count_going(self, direction: Direction) -> Int {
+  match direction {
+    :left => @split - @first
+    :right => @last - @split
+  }
+}
+
 // Returns none if no push clears the spot. `run` is what's in its way, and has no wall.
-pub fn best_push(blocks: [Block], spot: Span, run: Run, prefers_left: Bool) -> Push? {
+pub fn best_push(blocks: [Block], spot: Span, run: Run, prefer: Direction) -> Push? {
   proved require is_searchable(blocks, spot, run)
   claim if result is some(found) { is_push(blocks, spot, found) }
 
@@ -26,16 +33,16 @@ pub fn best_push(blocks: [Block], spot: Span, run: Run, prefers_left: Bool) -> P
     first = firsts.get(split - run.low) else continue
     last = lasts.get(run.high - split) else continue
     push = Push { first, split, last }
-    if best is some(earlier) and not is_better(push, earlier, prefers_left) { continue }
+    if best is some(earlier) and not is_better(push, earlier, prefer) { continue }
     best = push
   }
 
   best
 }
 
-// The later of two pushes sends more items left.
-fn is_better(later: Push, earlier: Push, prefers_left: Bool) -> Bool {
-  later.count() < earlier.count() or (later.count() == earlier.count() and prefers_left)
+pub fn is_better(push: Push, other: Push, prefer: Direction) -> Bool {
+  if push.count() != other.count() { return push.count() < other.count() }
+  push.count_going(prefer) > other.count_going(prefer)
 }
 
 // Entry n is `first` for the push that sends n of the run's items left. The list stops where a wall
