@@ -3,9 +3,10 @@
 
 pub module
 
+import ./layout/fewest
 import ./layout/fit { nearest_start }
 import ./layout/geometry { Block, covering, has_wall, in_the_way, is_layout }
-import ./layout/moves { are_the_moves, list_moves, push_and_insert }
+import ./layout/moves { are_the_moves, is_no_better, list_moves, push_and_insert }
 import ./layout/rules { is_clearing, is_snug }
 import ./layout/search { Push, best_push }
 
@@ -77,8 +78,20 @@ pub fn Row.add_wall(edit self, at: Int, width: Int = 1) fails Refusal {
 // Works out how to clear the `width` slots that start with `at`, by moving the fewest items.
 pub fn Row.preview(self, at: Int, width: Int = 1, prefer: Direction = :right) -> Plan
     fails Refusal {
+  // If there's any legal way to clear the spot, there's a plan, and it's at least as good.
+  claim if at >= 0 and width >= 1 and at + width <= @size {
+    every other: List<Block> {
+      if is_clearing(@blocks, other, Span { start: at, width }) {
+        succeeds and is_no_better(@blocks, other, result.moves, prefer)
+      }
+    }
+  }
+
   spot = @spot(at, width)
-  Plan { spot, prefer, moves: list_moves(@blocks, spot, @find_push(spot, prefer)) }
+  push = @find_push(spot, prefer)
+  plan = Plan { spot, prefer, moves: list_moves(@blocks, spot, push) }
+  proof fewest.moves_are_counted(@blocks, spot, push, plan.moves, prefer)
+  plan
 }
 
 // Makes a plan's moves, and puts an item on its spot. It fails with :stale_plan unless a preview
@@ -168,11 +181,29 @@ fn Row.spot(self, at: Int, width: Int) -> Span fails Refusal {
 }
 
 fn Row.find_push(self, spot: Span, prefer: Direction) -> Push fails Refusal {
+  claim if succeeds { spot.width > 0 and search.is_push(@blocks, spot, result) }
+  claim if spot.width >= 1 and spot.end() <= @size {
+    every other: List<Block> {
+      if is_clearing(@blocks, other, spot) {
+        succeeds and fewest.is_as_good(@blocks, other, result, prefer)
+      }
+    }
+  }
+
   if spot.width < 1 { fail :too_narrow }
   if spot.end() > @size { fail :outside_row }
   run = in_the_way(@blocks, spot)
   if has_wall(@blocks, run) { fail :on_wall }
-  best_push(@blocks, spot, run, prefer) else fail :no_room
+  best = best_push(@blocks, spot, run, prefer)
+  prove every other: List<Block> {
+    if is_clearing(@blocks, other, spot) {
+      best is some(push) and fewest.is_as_good(@blocks, other, push, prefer)
+    }
+  } by {
+    fewest.nothing_is_better(@blocks, other, spot, run, best, prefer)
+  }
+
+  best else fail :no_room
 }
 
 // This row is `before` with a new item on the spot. The others have kept their values, widths and

@@ -1,6 +1,6 @@
 // Lists a push's moves, and carries them out.
-import ./geometry { Block, Span, is_in_order, is_layout, overlaps }
-import ./rules { is_clearing, is_snug, shift }
+import ./geometry { Block, Direction, Span, is_in_order, is_layout, overlaps }
+import ./rules { count_going, count_moved, goes, is_clearing, is_snug, shift }
 import ./search { Push, filled, is_push, packed_start }
 
 // The item that starts at slot `from` will start at `to`.
@@ -113,6 +113,20 @@ pub spec fn are_the_moves(before: [Block], after: [Block], moves: [Move]) -> Boo
     and every i in 0..before.size {
       shift(before, after, i) == 0 or any move in moves { is_move_of(before, after, i, move) }
     }
+}
+
+// Going from `before` to `other` takes more moves than these, or as many with no more of them in
+// the preferred direction.
+pub spec fn is_no_better(
+  before: [Block],
+  other: [Block],
+  moves: [Move],
+  prefer: Direction,
+) -> Bool {
+  preferred = moves.count(move => goes(move.to - move.from, prefer))
+  count_moved(before, other) > moves.size
+    or (count_moved(before, other) == moves.size
+      and count_going(before, other, prefer) <= preferred)
 }
 
 pub spec fn is_outcome(before: [Block], after: [Block], spot: Span, push: Push) -> Bool {

@@ -1,6 +1,6 @@
 // What the package promises about a push, in terms of the blocks before and after it. Nothing here
 // depends on how a push is found. `after` leaves out the new item.
-import ./geometry { Block, Span, is_in_order, overlaps }
+import ./geometry { Block, Direction, Span, is_in_order, overlaps }
 
 // Any legal way to clear a spot: the same blocks in the same order, with the walls where they were.
 pub spec fn is_clearing(before: [Block], after: [Block], spot: Span) -> Bool {
@@ -32,4 +32,16 @@ pub spec fn is_snug(before: [Block], after: [Block], spot: Span) -> Bool {
         or (after[i].start == after[i - 1].end() and shift(before, after, i - 1) > 0)
     }
   }
+}
+
+pub spec fn goes(distance: Int, direction: Direction) -> Bool {
+  if direction == :left { distance < 0 } else { distance > 0 }
+}
+
+pub spec fn count_going(before: [Block], after: [Block], direction: Direction) -> Int {
+  range_list(0, before.size).count(i => goes(shift(before, after, i), direction))
+}
+
+pub spec fn count_moved(before: [Block], after: [Block]) -> Int {
+  count_going(before, after, :left) + count_going(before, after, :right)
 }

@@ -4,7 +4,7 @@
 // left of the spot, and the rest end up right of it. Only the splits among the items that are in
 // the way are worth trying. Sending one more of those to a side never makes the push on that side
 // reach less far, so one sweep in each direction measures every split.
-import ./geometry { Block, Direction, Run, Span, is_layout, is_run_at }
+import ./geometry { Block, Direction, Run, Span, is_in_order, is_layout, is_run_at }
 
 // The items in first..split move left, and those in split..last move right.
 pub data Push { first: Size, split: Size, last: Size }
@@ -22,6 +22,9 @@ pub fn Push.count_going(self, direction: Direction) -> Int {
 pub fn best_push(blocks: [Block], spot: Span, run: Run, prefer: Direction) -> Push? {
   proved require is_searchable(blocks, spot, run)
   claim if result is some(found) { is_push(blocks, spot, found) }
+  claim every split in run.low..run.high + 1 {
+    offers_no_better(blocks, spot, split, result, prefer)
+  }
 
   firsts = left_reaches(blocks, spot, run)
   lasts = right_reaches(blocks, spot, run)
@@ -29,10 +32,12 @@ pub fn best_push(blocks: [Block], spot: Span, run: Run, prefer: Direction) -> Pu
   var best: Push? = none
   for split in run.low..run.high + 1 {
     invariant if best is some(found) { is_push(blocks, spot, found) }
+    invariant every tried in run.low..split { offers_no_better(blocks, spot, tried, best, prefer) }
 
     first = firsts.get(split - run.low) else continue
     last = lasts.get(run.high - split) else continue
     push = Push { first, split, last }
+    prove is_push(blocks, spot, push)
     if best is some(earlier) and not is_better(push, earlier, prefer) { continue }
     best = push
   }
@@ -50,6 +55,7 @@ pub fn is_better(push: Push, other: Push, prefer: Direction) -> Bool {
 fn left_reaches(blocks: [Block], spot: Span, run: Run) -> List<Size> {
   proved require is_searchable(blocks, spot, run)
   claim every n, reach in result { reaches_left(blocks, spot, run.low + n, reach) }
+  claim every split in run.low + result.size..run.high + 1 { is_blocked(blocks, spot, split) }
 
   var firsts: List<Size> = [run.low], first = run.low
   var edge: Int = spot.start  // Where the moved items start, once they're packed against the spot.
@@ -64,7 +70,11 @@ fn left_reaches(blocks: [Block], spot: Span, run: Run) -> List<Size> {
       invariant 0 < first <= index and are_pushed(blocks, spot, index + 1, first, index + 1)
       invariant edge == spot.start - (filled(blocks, index + 1) - filled(blocks, first))
 
-      if blocks[first - 1].is_wall { return firsts }
+      if blocks[first - 1].is_wall {
+        prove every split in index + 1..run.high + 1 { must_move(blocks, spot, split, first - 1) }
+        return firsts
+      }
+
       first -= 1
       edge -= blocks[first].width
     }
@@ -79,6 +89,7 @@ fn left_reaches(blocks: [Block], spot: Span, run: Run) -> List<Size> {
 fn right_reaches(blocks: [Block], spot: Span, run: Run) -> List<Size> {
   proved require is_searchable(blocks, spot, run)
   claim every n, reach in result { reaches_right(blocks, spot, run.high - n, reach) }
+  claim every split in run.low..run.high + 1 - result.size { is_blocked(blocks, spot, split) }
 
   var lasts: List<Size> = [run.high], last = run.high
   var edge = spot.end()
@@ -93,7 +104,15 @@ fn right_reaches(blocks: [Block], spot: Span, run: Run) -> List<Size> {
       invariant index < last < blocks.size and are_pushed(blocks, spot, index, index, last)
       invariant edge == packed_start(blocks, spot, index, last)
 
-      if blocks[last].is_wall { return lasts }
+      if blocks[last].is_wall {
+        prove every n in 0..index + 1 { filled(blocks, index - n) <= filled(blocks, index) }
+        prove every split in run.low..index + 1 { must_move(blocks, spot, split, last) } by {
+          blocks_need_room(blocks, blocks, split, index)
+        }
+
+        return lasts
+      }
+
       edge += blocks[last].width
       last += 1
     }
@@ -154,4 +173,31 @@ pub spec fn reaches_right(blocks: [Block], spot: Span, split: Int, last: Int) ->
 pub spec fn is_push(blocks: [Block], spot: Span, push: Push) -> Bool {
   reaches_left(blocks, spot, push.split, push.first)
     and reaches_right(blocks, spot, push.split, push.last)
+}
+
+pub spec fn is_blocked(blocks: [Block], spot: Span, split: Int) -> Bool {
+  any i in 0..blocks.size { blocks[i].is_wall and must_move(blocks, spot, split, i) }
+}
+
+pub spec fn offers_no_better(
+  blocks: [Block],
+  spot: Span,
+  split: Int,
+  best: Push?,
+  prefer: Direction,
+) -> Bool {
+  is_blocked(blocks, spot, split)
+    or (best is some(chosen) and any rival: Push {
+      rival.split == split and is_push(blocks, spot, rival) and not is_better(rival, chosen, prefer)
+    })
+}
+
+// However the blocks are arranged, two of them are at least as far apart as those between are wide.
+pub proof fn blocks_need_room(blocks: [Block], arranged: [Block], from: Int, to: Int) {
+  require arranged.size == blocks.size, is_in_order(arranged), 0 <= from <= to < blocks.size
+  require every i, block in arranged { block.width == blocks[i].width }
+  claim 0 <= filled(blocks, to) - filled(blocks, from) <= arranged[to].start - arranged[from].start
+  decreases to - from
+
+  if from < to { blocks_need_room(blocks, arranged, from, to - 1) }
 }

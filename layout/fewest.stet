@@ -1,0 +1,105 @@
+// Why the best of the pushes that the search tries is the best of all ways to clear a spot.
+import ./geometry { Block, Direction, Run, Span }
+import ./moves { Move, lists_push }
+import ./rules { count_going, count_moved, goes, is_clearing, shift }
+import ./search {
+  Push, blocks_need_room, is_blocked, is_push, is_searchable, must_move, offers_no_better,
+}
+
+pub spec fn is_as_good(blocks: [Block], other: [Block], push: Push, prefer: Direction) -> Bool {
+  count_moved(blocks, other) > push.count()
+    or (count_moved(blocks, other) == push.count()
+      and count_going(blocks, other, prefer) <= push.count_going(prefer))
+}
+
+// Any way to clear the spot splits the run somewhere, and moves all the items that the push with
+// that split does.
+pub proof fn nothing_is_better(
+  blocks: [Block],
+  other: [Block],
+  spot: Span,
+  run: Run,
+  best: Push?,
+  prefer: Direction,
+) {
+  require is_searchable(blocks, spot, run), is_clearing(blocks, other, spot)
+  require every tried in run.low..run.high + 1 {
+    offers_no_better(blocks, spot, tried, best, prefer)
+  }
+
+  claim best is some(push) and is_as_good(blocks, other, push, prefer)
+
+  first_after = other.find_where(block => block.end() > spot.start) else other.size
+  split = min(max(first_after, run.low), run.high)
+  prove every i in 0..blocks.size {
+    if must_move(blocks, spot, split, i) {
+      goes(shift(blocks, other, i), if i < split { :left } else { :right })
+    }
+  } by {
+    it_does_move(blocks, other, spot, run, split, i)
+  }
+
+  prove not is_blocked(blocks, spot, split)
+  prove offers_no_better(blocks, spot, split, best, prefer)
+  prove every rival: Push {
+    if rival.split == split and is_push(blocks, spot, rival) {
+      count_going(blocks, other, :left) >= split - rival.first
+        and count_going(blocks, other, :right) >= rival.last - split
+    }
+  } by {
+    counts_a_range(blocks, other, :left, rival.first, split)
+    counts_a_range(blocks, other, :right, split, rival.last)
+  }
+}
+
+proof fn it_does_move(
+  blocks: [Block],
+  other: [Block],
+  spot: Span,
+  run: Run,
+  split: Int,
+  index: Int,
+) {
+  require is_searchable(blocks, spot, run), is_clearing(blocks, other, spot)
+  require run.low <= split <= run.high, must_move(blocks, spot, split, index)
+  require split == run.low or other[split - 1].end() <= spot.start
+  require split == run.high or other[split].start >= spot.end()
+  claim goes(shift(blocks, other, index), if index < split { :left } else { :right })
+
+  if index < split {
+    blocks_need_room(blocks, if split == run.low { blocks } else { other }, index, split - 1)
+  } else {
+    blocks_need_room(blocks, if split == run.high { blocks } else { other }, split, index)
+  }
+}
+
+proof fn counts_a_range(blocks: [Block], other: [Block], direction: Direction, from: Int, to: Int) {
+  require 0 <= from <= to <= blocks.size
+  require every i in from..to { goes(shift(blocks, other, i), direction) }
+  claim count_going(blocks, other, direction) >= to - from
+
+  prove every n in 0..blocks.size + 1 {
+    range_list(0, n).count(i => goes(shift(blocks, other, i), direction)) >= min(n, to) - from
+  }
+}
+
+pub proof fn moves_are_counted(
+  blocks: [Block],
+  spot: Span,
+  push: Push,
+  listed: [Move],
+  direction: Direction,
+) {
+  require is_push(blocks, spot, push), lists_push(blocks, spot, push, listed)
+  claim listed.count(move => goes(move.to - move.from, direction)) == push.count_going(direction)
+
+  left_count = push.split - push.first
+  prove every turn, move in listed {
+    goes(move.to - move.from, if turn < left_count { :left } else { :right })
+  }
+
+  prove every n in 0..listed.size + 1 {
+    listed[..n].count(move => goes(move.to - move.from, direction))
+      == if direction == :left { min(n, left_count) } else { max(n - left_count, 0) }
+  }
+}
