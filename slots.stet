@@ -3,6 +3,8 @@
 
 pub module
 
+must only panic explicitly
+
 import ./layout/fewest
 import ./layout/fit { nearest_start }
 import ./layout/geometry { Block, covering, has_wall, in_the_way, is_layout }
@@ -65,6 +67,8 @@ pub fn Row.new(size: Size) -> Row<T> {
 
 // Builds a wall on vacant slots. A wall of width 0 fills none, and stands just before slot `at`.
 pub fn Row.add_wall(edit self, at: Int, width: Int = 1) fails Refusal {
+  claim if fails { identical(self, old self) }
+
   spot = @spot(at, width)
   run = in_the_way(@blocks, spot)
   if has_wall(@blocks, run) { fail :on_wall }
@@ -126,6 +130,14 @@ pub fn Row.place(
     @is_after_placing(old self, old value, Span { start: at, width }, result)
   }
 
+  claim if at >= 0 and width >= 1 and at + width <= @size {
+    every other: List<Block> {
+      if is_clearing(old @blocks, other, Span { start: at, width }) {
+        succeeds and is_no_better(old @blocks, other, result, prefer)
+      }
+    }
+  }
+
   plan = @preview(at, width, prefer)
   @apply(plan, value)
   plan.moves
@@ -143,6 +155,14 @@ pub fn Row.nearest_fit(self, at: Int, width: Int = 1, prefer: Direction = :right
 
 // Takes out the item that fills a slot, if one does. Its slots become vacant, and nothing moves.
 pub fn Row.remove(edit self, slot: Int) -> T? {
+  claim identical(result, (old self).get(slot))
+  claim if result is none { identical(self, old self) }
+  claim if result is not none {
+    covering(old @blocks, slot) is some(gone)
+      and @blocks == (old @blocks).without(gone)
+      and identical(@values, (old @values).without(gone))
+  }
+
   index = try covering(@blocks, slot)
   if @blocks[index].is_wall { return none }
   @blocks.remove(index)
@@ -153,7 +173,8 @@ pub fn Row.remove(edit self, slot: Int) -> T? {
 // in place.
 pub fn Row.get(self, slot: Int) -> edit T? {
   index = try covering(@blocks, slot)
-  try @values[index]
+  edit value = @values.get(index) else panic("every block has an entry in values")
+  try value
 }
 
 // Says what a slot is used for, or returns none if the row has no such slot.

@@ -1,25 +1,35 @@
 // Finds where an item can go, if it can't go exactly where it was aimed.
-import ./geometry { Block, Direction }
+import ./geometry { Block, Direction, is_layout }
 
 // Returns the start nearest to `slot` that a push can clear, between the same two walls. Returns
 // none if they have too few vacancies between them. The slot is in the row, and isn't a wall.
 pub fn nearest_start(blocks: [Block], slot: Size, width: Int, prefer: Direction) -> Size? {
+  proved require is_layout(blocks) and width >= 1
+  proved require every block in blocks { not (block.is_wall and block.start <= slot < block.end()) }
+
   left_wall = blocks.find_last_where(block => block.is_wall and block.end() <= slot)
     else panic("a row starts with a wall")
   right_wall = blocks.find_where(block => block.is_wall and block.start > slot)
     else panic("a row ends with a wall")
 
-  items = blocks[left_wall + 1..right_wall]
-  var lowest = blocks[left_wall].end()
-  vacancies = blocks[right_wall].start - lowest - items.sum(item => item.width)
+  var vacancies = 0
+  for index in left_wall..right_wall {
+    invariant 0 <= vacancies <= blocks[index].start
+
+    vacancies += blocks[index + 1].start - blocks[index].end()
+  }
+
   if vacancies < width { return none }
   spare = vacancies - width
 
   // With the items before it packed against the left wall, the new one starts at `lowest`. From
   // there it can slide right by as many vacancies as are spare.
+  var lowest = blocks[left_wall].end()
   var best = slot.clamp(lowest, lowest + spare)
-  for item in items {
-    lowest += item.width
+  for index in left_wall + 1..right_wall {
+    invariant 0 <= lowest <= blocks[index].start and 0 <= best <= max(slot, lowest)
+
+    lowest += blocks[index].width
     start = slot.clamp(lowest, lowest + spare)
     gain = (best - slot).abs() - (start - slot).abs()
     if gain > 0 or (gain == 0 and prefer == :right) { best = start }

@@ -31,6 +31,8 @@ pub fn in_the_way(blocks: [Block], spot: Span) -> Run {
 }
 
 pub fn has_wall(blocks: [Block], run: Run) -> Bool {
+  require run.low <= run.high <= blocks.size
+
   blocks[run.low..run.high].any(block => block.is_wall)
 }
 

@@ -75,6 +75,7 @@ fn left_reaches(blocks: [Block], spot: Span, run: Run) -> List<Size> {
         return firsts
       }
 
+      proof blocks_need_room(blocks, blocks, first, index + 1)
       first -= 1
       edge -= blocks[first].width
     }
@@ -113,6 +114,7 @@ fn right_reaches(blocks: [Block], spot: Span, run: Run) -> List<Size> {
         return lasts
       }
 
+      proof blocks_need_room(blocks, blocks, index, last)
       edge += blocks[last].width
       last += 1
     }
