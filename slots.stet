@@ -5,11 +5,11 @@ pub module
 
 must only panic explicitly
 
-import ./layout/fewest
 import ./layout/fit { nearest_start }
 import ./layout/geometry { Block, covering, has_wall, in_the_way, is_layout }
-import ./layout/moves { are_the_moves, is_no_better, list_moves, push_and_insert }
-import ./layout/rules { is_clearing, is_snug }
+import ./layout/moves { list_moves, push_and_insert }
+import ./layout/push_proofs
+import ./layout/rules { are_the_moves, is_clearing, is_no_better, is_snug }
 import ./layout/search { Push, best_push }
 
 // Some adjacent slots, given by `start` and `width`. `end()` is the first slot after them.
@@ -23,7 +23,7 @@ pub type Slot = vacant | item(Span) | wall(Span)
 pub type Direction = geometry.Direction
 
 // The item that starts at slot `from`, and is `width` slots wide, will start at slot `to`.
-pub type Move = moves.Move
+pub type Move = geometry.Move
 
 // What it takes to put an item on a spot. If the moves are made one at a time, in this order, no
 // item ever lands on another.
@@ -94,7 +94,7 @@ pub fn Row.preview(self, at: Int, width: Int = 1, prefer: Direction = :right) ->
   spot = @spot(at, width)
   push = @find_push(spot, prefer)
   plan = Plan { spot, prefer, moves: list_moves(@blocks, spot, push) }
-  proof fewest.moves_are_counted(@blocks, spot, push, plan.moves, prefer)
+  proof push_proofs.moves_are_counted(@blocks, spot, push, plan.moves, prefer)
   plan
 }
 
@@ -113,8 +113,8 @@ pub fn Row.apply(edit self, plan: Plan, take value: T) fails Refusal {
   @values.insert(push.split, some(value))
 
   spec others = @blocks.without(push.split)
-  proof moves.push_clears_the_spot(old @blocks, others, plan.spot, push)
-  proof moves.push_makes_its_moves(old @blocks, others, plan.spot, push, plan.moves)
+  proof push_proofs.push_clears_the_spot(old @blocks, others, plan.spot, push)
+  proof push_proofs.push_makes_its_moves(old @blocks, others, plan.spot, push, plan.moves)
 }
 
 // Previews and applies in one call, and returns the moves that it made.
@@ -206,7 +206,7 @@ fn Row.find_push(self, spot: Span, prefer: Direction) -> Push fails Refusal {
   claim if spot.width >= 1 and spot.end() <= @size {
     every other: List<Block> {
       if is_clearing(@blocks, other, spot) {
-        succeeds and fewest.is_as_good(@blocks, other, result, prefer)
+        succeeds and push_proofs.is_as_good(@blocks, other, result, prefer)
       }
     }
   }
@@ -218,10 +218,10 @@ fn Row.find_push(self, spot: Span, prefer: Direction) -> Push fails Refusal {
   best = best_push(@blocks, spot, run, prefer)
   prove every other: List<Block> {
     if is_clearing(@blocks, other, spot) {
-      best is some(push) and fewest.is_as_good(@blocks, other, push, prefer)
+      best is some(push) and push_proofs.is_as_good(@blocks, other, push, prefer)
     }
   } by {
-    fewest.nothing_is_better(@blocks, other, spot, run, best, prefer)
+    push_proofs.nothing_is_better(@blocks, other, spot, run, best, prefer)
   }
 
   best else fail :no_room

@@ -14,6 +14,9 @@ pub fn Block.end(self) -> Int { @start + @width }
 
 pub fn Block.span(self) -> Span { Span { start: @start, width: @width } }
 
+// The item that starts at slot `from` will start at `to`.
+pub data Move { from: Size, to: Size, width: Size }
+
 // The blocks whose indexes are in low..high.
 pub data Run { low: Size, high: Size }
 

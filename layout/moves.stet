@@ -1,10 +1,6 @@
 // Lists a push's moves, and carries them out.
-import ./geometry { Block, Direction, Span, is_in_order, is_layout, overlaps }
-import ./rules { count_going, count_moved, goes, is_clearing, is_snug, shift }
+import ./geometry { Block, Move, Span, is_layout }
 import ./search { Push, filled, is_push, packed_start }
-
-// The item that starts at slot `from` will start at `to`.
-pub data Move { from: Size, to: Size, width: Size }
 
 // On each side the outermost item goes first, so that no move lands on an item that has yet to go.
 pub fn list_moves(blocks: [Block], spot: Span, push: Push) -> List<Move> {
@@ -19,7 +15,7 @@ pub fn list_moves(blocks: [Block], spot: Span, push: Push) -> List<Move> {
 }
 
 // The index of the block that moves on a turn.
-fn mover(push: Push, turn: Size) -> Int {
+pub fn mover(push: Push, turn: Size) -> Int {
   left_count = push.split - push.first
   if turn < left_count { push.first + turn } else { push.last - 1 - (turn - left_count) }
 }
@@ -87,6 +83,7 @@ pub spec fn is_pushed_block(
       == if is_moved { packed_start(blocks, spot, push.split, index) } else { before.start }
 }
 
+// There's a move for each pushed item, in its turn.
 pub spec fn lists_push(blocks: [Block], spot: Span, push: Push, moves: [Move]) -> Bool {
   moves.size == push.count() and every turn, move in moves {
     index = mover(push, turn)
@@ -94,68 +91,5 @@ pub spec fn lists_push(blocks: [Block], spot: Span, push: Push, moves: [Move]) -
       and move.from == block.start
       and move.width == block.width
       and move.to == packed_start(blocks, spot, push.split, index)
-  }
-}
-
-// The move is that of the block at an index, which does move.
-pub spec fn is_move_of(before: [Block], after: [Block], index: Int, move: Move) -> Bool {
-  shift(before, after, index) != 0
-    and move.from == before[index].start
-    and move.to == after[index].start
-    and move.width == before[index].width
-}
-
-// Every move that's listed is made, and every move that's made is listed.
-pub spec fn are_the_moves(before: [Block], after: [Block], moves: [Move]) -> Bool {
-  (every move in moves {
-    any i in 0..before.size { is_move_of(before, after, i, move) }
-  })
-    and every i in 0..before.size {
-      shift(before, after, i) == 0 or any move in moves { is_move_of(before, after, i, move) }
-    }
-}
-
-// Going from `before` to `other` takes more moves than these, or as many with no more of them in
-// the preferred direction.
-pub spec fn is_no_better(
-  before: [Block],
-  other: [Block],
-  moves: [Move],
-  prefer: Direction,
-) -> Bool {
-  preferred = moves.count(move => goes(move.to - move.from, prefer))
-  count_moved(before, other) > moves.size
-    or (count_moved(before, other) == moves.size
-      and count_going(before, other, prefer) <= preferred)
-}
-
-pub spec fn is_outcome(before: [Block], after: [Block], spot: Span, push: Push) -> Bool {
-  is_layout(before)
-    and spot.width > 0
-    and is_push(before, spot, push)
-    and after.size == before.size
-    and every i in 0..after.size { is_pushed_block(before, spot, push, i, after[i]) }
-}
-
-pub proof fn push_clears_the_spot(before: [Block], after: [Block], spot: Span, push: Push) {
-  require is_outcome(before, after, spot, push), is_in_order(after)
-  require every block in after { not overlaps(block, spot) }
-  claim is_clearing(before, after, spot) and is_snug(before, after, spot)
-}
-
-pub proof fn push_makes_its_moves(
-  before: [Block],
-  after: [Block],
-  spot: Span,
-  push: Push,
-  moves: [Move],
-) {
-  require is_outcome(before, after, spot, push), lists_push(before, spot, push, moves)
-  claim are_the_moves(before, after, moves)
-
-  prove every turn, move in moves { is_move_of(before, after, mover(push, turn), move) }
-  prove every i in push.first..push.split { is_move_of(before, after, i, moves[i - push.first]) }
-  prove every i in push.split..push.last {
-    is_move_of(before, after, i, moves[moves.size - 1 - (i - push.split)])
   }
 }

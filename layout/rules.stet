@@ -1,6 +1,6 @@
 // What the package promises about a push, in terms of the blocks before and after it. Nothing here
 // depends on how a push is found. `after` leaves out the new item.
-import ./geometry { Block, Direction, Span, is_in_order, overlaps }
+import ./geometry { Block, Direction, Move, Span, is_in_order, overlaps }
 
 // Any legal way to clear a spot: the same blocks in the same order, with the walls where they were.
 pub spec fn is_clearing(before: [Block], after: [Block], spot: Span) -> Bool {
@@ -44,4 +44,36 @@ pub spec fn count_going(before: [Block], after: [Block], direction: Direction) -
 
 pub spec fn count_moved(before: [Block], after: [Block]) -> Int {
   count_going(before, after, :left) + count_going(before, after, :right)
+}
+
+// The move is that of the block at an index, which does move.
+pub spec fn is_move_of(before: [Block], after: [Block], index: Int, move: Move) -> Bool {
+  shift(before, after, index) != 0
+    and move.from == before[index].start
+    and move.to == after[index].start
+    and move.width == before[index].width
+}
+
+// Every move that's listed is made, and every move that's made is listed.
+pub spec fn are_the_moves(before: [Block], after: [Block], moves: [Move]) -> Bool {
+  (every move in moves {
+    any i in 0..before.size { is_move_of(before, after, i, move) }
+  })
+    and every i in 0..before.size {
+      shift(before, after, i) == 0 or any move in moves { is_move_of(before, after, i, move) }
+    }
+}
+
+// Going from `before` to `other` takes more moves than these, or as many with no more of them in
+// the preferred direction.
+pub spec fn is_no_better(
+  before: [Block],
+  other: [Block],
+  moves: [Move],
+  prefer: Direction,
+) -> Bool {
+  preferred = moves.count(move => goes(move.to - move.from, prefer))
+  count_moved(before, other) > moves.size
+    or (count_moved(before, other) == moves.size
+      and count_going(before, other, prefer) <= preferred)
 }

@@ -45,7 +45,7 @@ pub fn best_push(blocks: [Block], spot: Span, run: Run, prefer: Direction) -> Pu
   best
 }
 
-pub fn is_better(push: Push, other: Push, prefer: Direction) -> Bool {
+fn is_better(push: Push, other: Push, prefer: Direction) -> Bool {
   if push.count() != other.count() { return push.count() < other.count() }
   push.count_going(prefer) > other.count_going(prefer)
 }
@@ -177,10 +177,12 @@ pub spec fn is_push(blocks: [Block], spot: Span, push: Push) -> Bool {
     and reaches_right(blocks, spot, push.split, push.last)
 }
 
+// With this split, a wall would have to move.
 pub spec fn is_blocked(blocks: [Block], spot: Span, split: Int) -> Bool {
   any i in 0..blocks.size { blocks[i].is_wall and must_move(blocks, spot, split, i) }
 }
 
+// This split has no push, or has one that doesn't beat `best`.
 pub spec fn offers_no_better(
   blocks: [Block],
   spot: Span,

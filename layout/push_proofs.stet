@@ -1,11 +1,46 @@
-// Why the best of the pushes that the search tries is the best of all ways to clear a spot.
-import ./geometry { Block, Direction, Run, Span }
-import ./moves { Move, lists_push }
-import ./rules { count_going, count_moved, goes, is_clearing, shift }
+// Why the push that the search finds keeps the promises in rules.stet. None of this is compiled.
+import ./geometry { Block, Direction, Move, Run, Span, is_in_order, is_layout, overlaps }
+import ./moves { is_pushed_block, lists_push, mover }
+import ./rules {
+  are_the_moves, count_going, count_moved, goes, is_clearing, is_move_of, is_snug, shift,
+}
 import ./search {
   Push, blocks_need_room, is_blocked, is_push, is_searchable, must_move, offers_no_better,
 }
 
+// `after` is what a push makes of `before`.
+spec fn is_outcome(before: [Block], after: [Block], spot: Span, push: Push) -> Bool {
+  is_layout(before)
+    and spot.width > 0
+    and is_push(before, spot, push)
+    and after.size == before.size
+    and every i in 0..after.size { is_pushed_block(before, spot, push, i, after[i]) }
+}
+
+pub proof fn push_clears_the_spot(before: [Block], after: [Block], spot: Span, push: Push) {
+  require is_outcome(before, after, spot, push), is_in_order(after)
+  require every block in after { not overlaps(block, spot) }
+  claim is_clearing(before, after, spot) and is_snug(before, after, spot)
+}
+
+pub proof fn push_makes_its_moves(
+  before: [Block],
+  after: [Block],
+  spot: Span,
+  push: Push,
+  moves: [Move],
+) {
+  require is_outcome(before, after, spot, push), lists_push(before, spot, push, moves)
+  claim are_the_moves(before, after, moves)
+
+  prove every turn, move in moves { is_move_of(before, after, mover(push, turn), move) }
+  prove every i in push.first..push.split { is_move_of(before, after, i, moves[i - push.first]) }
+  prove every i in push.split..push.last {
+    is_move_of(before, after, i, moves[moves.size - 1 - (i - push.split)])
+  }
+}
+
+// The push moves fewer items than `other` does, or as many with at least as many the preferred way.
 pub spec fn is_as_good(blocks: [Block], other: [Block], push: Push, prefer: Direction) -> Bool {
   count_moved(blocks, other) > push.count()
     or (count_moved(blocks, other) == push.count()
