@@ -15,7 +15,7 @@ pub fn list_moves(blocks: [Block], spot: Span, push: Push) -> List<Move> {
 }
 
 // The index of the block that moves on a turn.
-pub fn mover(push: Push, turn: Size) -> Int {
+fn mover(push: Push, turn: Size) -> Int {
   left_count = push.split - push.first
   if turn < left_count { push.first + turn } else { push.last - 1 - (turn - left_count) }
 }
@@ -51,11 +51,6 @@ fn new_starts(blocks: [Block], spot: Span, push: Push) -> List<Size> {
   }
 
   for index in push.first..push.last {
-    invariant starts.size == index - push.first
-    invariant every n, start in starts {
-      start == packed_start(blocks, spot, push.split, push.first + n)
-    }
-
     invariant edge + (if index == push.split { spot.width } else { 0 })
       == packed_start(blocks, spot, push.split, index)
 

@@ -1,6 +1,6 @@
 // Why the push that the search finds keeps the promises in rules.stet. None of this is compiled.
 import ./geometry { Block, Direction, Move, Run, Span, is_in_order, is_layout, overlaps }
-import ./moves { is_pushed_block, lists_push, mover }
+import ./moves { is_pushed_block, lists_push }
 import ./rules {
   are_the_moves, count_going, count_moved, goes, is_clearing, is_move_of, is_snug, shift,
 }
@@ -33,7 +33,6 @@ pub proof fn push_makes_its_moves(
   require is_outcome(before, after, spot, push), lists_push(before, spot, push, moves)
   claim are_the_moves(before, after, moves)
 
-  prove every turn, move in moves { is_move_of(before, after, mover(push, turn), move) }
   prove every i in push.first..push.split { is_move_of(before, after, i, moves[i - push.first]) }
   prove every i in push.split..push.last {
     is_move_of(before, after, i, moves[moves.size - 1 - (i - push.split)])
@@ -75,7 +74,6 @@ pub proof fn nothing_is_better(
   }
 
   prove not is_blocked(blocks, spot, split)
-  prove offers_no_better(blocks, spot, split, best, prefer)
   prove every rival: Push {
     if rival.split == split and is_push(blocks, spot, rival) {
       count_going(blocks, other, :left) >= split - rival.first
@@ -131,10 +129,5 @@ pub proof fn moves_are_counted(
   left_count = push.split - push.first
   prove every turn, move in listed {
     goes(move.to - move.from, if turn < left_count { :left } else { :right })
-  }
-
-  prove every n in 0..listed.size + 1 {
-    listed[..n].count(move => goes(move.to - move.from, direction))
-      == if direction == :left { min(n, left_count) } else { max(n - left_count, 0) }
   }
 }

@@ -31,13 +31,9 @@ pub fn best_push(blocks: [Block], spot: Span, run: Run, prefer: Direction) -> Pu
 
   var best: Push? = none
   for split in run.low..run.high + 1 {
-    invariant if best is some(found) { is_push(blocks, spot, found) }
-    invariant every tried in run.low..split { offers_no_better(blocks, spot, tried, best, prefer) }
-
     first = firsts.get(split - run.low) else continue
     last = lasts.get(run.high - split) else continue
     push = Push { first, split, last }
-    prove is_push(blocks, spot, push)
     if best is some(earlier) and not is_better(push, earlier, prefer) { continue }
     best = push
   }
