@@ -1,4 +1,99 @@
 # slots
 
-A row of numbered slots with meaningful vacancies, where placing an item on a taken slot nudges its
-neighbors only as far as the nearest usable gap.
+A row of numbered slots whose vacancies mean something, for preset banks, launcher pages and shelf
+plans. You place items of any type and width among fixed walls. If the spot is taken, the row finds
+the push (left, right or both ways) that moves the fewest items, and shows you the moves before you
+apply them.
+
+Add it to a Stet project with `stet add PATH/TO/THIS/FOLDER local/slots`.
+
+```stet
+import local/slots { Row }
+
+fn main() {
+  var bank = Row<Text>.new(8)
+  bank.add_wall(5)
+  bank.place("Piano", 1)
+  bank.place("Organ", 2, width: 2)  // . P O O . # . .
+
+  plan = bank.preview(1, width: 2)  // Nothing has moved yet.
+  for move in plan.moves {
+    name = bank.get(move.from) else panic("a move starts at an item")
+    Console.print("{name}: {move.from} -> {move.to}")
+  }
+
+  bank.apply(plan, "Strings")  // P S S O O # . .
+
+  _ = bank.place("Bass", 0) catch refusal { Console.print("Bass: {refusal}") }
+}
+```
+
+That prints:
+
+```text
+Piano: 1 -> 0
+Organ: 2 -> 3
+Bass: no push can clear those slots
+```
+
+demo/main.stet draws a shelf as it fills up: `stet build demo/main.stet -o tmp/demo && tmp/demo`.
+
+## Calls
+
+Slots are numbered from 0. `width` is 1 and `prefer` is `:right` if you leave them out.
+
+| Call | What it does |
+|-|-|
+| `Row<T>.new(size)` | Makes a row of vacant slots. |
+| `add_wall(at, width)` | Builds a wall on vacant slots. One of width 0 stands just before slot `at`, like a page break. |
+| `preview(at, width, prefer)` | Returns a `Plan`, whose `moves` would clear those slots. |
+| `apply(plan, value)` | Makes the plan's moves, and puts the item on its spot. |
+| `place(value, at, width, prefer)` | Does both, and returns the moves. |
+| `nearest_fit(at, width, prefer)` | Returns the nearest start where the item can be placed, between the same walls. |
+| `get(slot)` | Returns the item on a slot, which you can change in place. |
+| `remove(slot)` | Takes out the item on a slot, and leaves a gap. |
+| `slot(slot)` | Says whether a slot is `:vacant`, or part of an `:item(span)` or a `:wall(span)`. |
+| `items()`, `walls()` | List their spans, from left to right. |
+
+**Ties.** Of the pushes that move the fewest items, you get the one that sends the most of them the
+way that you `prefer`, `:left` or `:right`. A wide item counts as one, and distance doesn't count.
+
+**Moves** each have a `from`, a `to` and a `width`. Make them one at a time in the order given, on a
+real shelf or a device, and no item ever lands on another.
+
+**A call that's refused** changes nothing, and fails with a `Refusal`:
+
+| Refusal | Why |
+|-|-|
+| `:no_room` | No push clears those slots. Either the walls have too few vacancies between them, or a wide item fits on neither side, and then `nearest_fit` finds a spot that works. |
+| `:on_wall` | The slots include a wall, or lie across one. |
+| `:on_item` | A new wall would stand on an item. Walls don't push. |
+| `:outside_row` | The slots aren't all in the row. |
+| `:too_narrow` | An item's width is under 1, or a wall's is under 0. |
+| `:stale_plan` | A preview would no longer give this plan. Preview again. |
+
+**Speed.** Memory depends on the number of items and walls, and not on the row's size. `get` and
+`slot` are binary searches, and the other calls take at most linear time. Previewing or applying a
+push of a million items takes about 0.1 s.
+
+## What's proved
+
+- Items and walls never overlap, or stick out of the row.
+- `place` and `apply` put the item on exactly the chosen slots. The other items keep their values,
+  widths and order, none crosses a wall, and no wall moves.
+- They make just the moves that are listed, and a pushed item goes no further than it has to.
+- If there's any legal way to clear the slots, `preview` and `place` succeed. No other way moves fewer
+  items, or as few with more of them in the preferred direction.
+- A call that's refused changes nothing.
+- `remove` returns what `get` would have, and takes out only that item.
+- No index is out of range, and no sum overflows.
+
+The claims are in slots.stet, and their terms are defined in layout/rules.stet. The proofs are checked
+for rows of Int and of Text. The code that finds and makes a push never sees an item's value.
+
+## What's only tested
+
+The answers of `nearest_fit`, `slot`, `items` and `walls`, where `add_wall` builds, the order of the
+moves, which refusal you get, that a plan outlives an unrelated change, and edits through `get`. The
+tests include a model that tries every arrangement. It's compared with every placement in every row of
+up to 5 slots with walls up to 2 wide, and of up to 8 slots with no walls.
