@@ -89,7 +89,7 @@ push of a million items takes about 0.1 s.
 - No index is out of range, and no sum overflows.
 
 The claims are in slots.stet, and their terms are defined in layout/rules.stet. The proofs are checked
-for rows of Int and of Text. The code that finds and makes a push never sees an item's value.
+for rows of Int, but the code that finds and makes a push never sees an item's value.
 
 ## What's only tested
 
