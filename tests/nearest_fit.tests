@@ -15,6 +15,12 @@ test "a spot inside a wide item goes to its nearer side, or else the preferred o
   expect row_of(".AA.").nearest_fit(1, 2, :right) == 2
 }
 
+test "a fit is for one slot, and a tie goes right, unless the caller says otherwise" {
+  expect row_of("...").nearest_fit(2) == 2
+  expect row_of("AAAA.").nearest_fit(2) == 4
+  expect row_of("AAAA.").nearest_fit(2, prefer: :left) == 0
+}
+
 test "it says why there's no fit" {
   row = row_of("a.#....")
   expect row.nearest_fit(1, each(2, Int.max_value())) fails :no_room

@@ -15,6 +15,14 @@ test "a preview lists the moves, outermost first, and applying it makes them" {
   expect picture_of(row) == "abXXCCd"
 }
 
+test "a preview is for one slot, and a tie goes right, unless the caller says otherwise" {
+  expect row_of(".a.").preview(1) == Plan {
+    spot: Span { start: 1, width: 1 },
+    prefer: :right,
+    moves: [Move { from: 1, to: 2, width: 1 }],
+  }
+}
+
 test "place returns the moves that it made" {
   var row = row_of("a..")
   expect row.place('x', 0) == [Move { from: 0, to: 1, width: 1 }]
