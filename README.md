@@ -61,15 +61,16 @@ way that you `prefer`, `:left` or `:right`. A wide item counts as one, and dista
 **Moves** each have a `from`, a `to` and a `width`. Make them one at a time in the order given, on a
 real shelf or a device, and no item ever lands on another.
 
-**A call that's refused** changes nothing, and fails with a `Refusal`:
+**A call that's refused** changes nothing, and fails with the first `Refusal` here that applies.
+`apply` only ever gives the last.
 
 | Refusal | Why |
 |-|-|
-| `:no_room` | No push clears those slots. Either the walls have too few vacancies between them, or a wide item fits on neither side, and then `nearest_fit` finds a spot that works. |
+| `:too_narrow` | An item's width is under 1, or a wall's is under 0. |
+| `:outside_row` | The slots aren't all in the row. |
 | `:on_wall` | The slots include a wall, or lie across one. |
 | `:on_item` | A new wall would stand on an item. Walls don't push. |
-| `:outside_row` | The slots aren't all in the row. |
-| `:too_narrow` | An item's width is under 1, or a wall's is under 0. |
+| `:no_room` | No push clears those slots. Either the walls have too few vacancies between them, or a wide item fits on neither side, and then `nearest_fit` finds a spot that works. |
 | `:stale_plan` | A preview would no longer give this plan. Preview again. |
 
 **Speed.** Memory depends on the number of items and walls, and not on the row's size. `get` and

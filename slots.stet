@@ -69,7 +69,7 @@ pub fn Row.new(size: Size) -> Row<T> {
 pub fn Row.add_wall(edit self, at: Int, width: Int = 1) fails Refusal {
   claim if fails { identical(self, old self) }
 
-  spot = @spot(at, width)
+  spot = @spot(at, width, least_width: 0)
   run = in_the_way(@blocks, spot)
   if has_wall(@blocks, run) { fail :on_wall }
   if run.low < run.high { fail :on_item }
@@ -91,7 +91,7 @@ pub fn Row.preview(self, at: Int, width: Int = 1, prefer: Direction = :right) ->
     }
   }
 
-  spot = @spot(at, width)
+  spot = @spot(at, width, least_width: 1)
   push = @find_push(spot, prefer)
   plan = Plan { spot, prefer, moves: list_moves(@blocks, spot, push) }
   proof push_proofs.moves_are_counted(@blocks, spot, push, plan.moves, prefer)
@@ -195,8 +195,8 @@ pub fn Row.walls(self) -> List<Span> {
 }
 
 // Checks a caller's numbers.
-fn Row.spot(self, at: Int, width: Int) -> Span fails Refusal {
-  if width < 0 { fail :too_narrow }
+fn Row.spot(self, at: Int, width: Int, least_width: Size) -> Span fails Refusal {
+  if width < least_width { fail :too_narrow }
   if at < 0 or at > @size - width { fail :outside_row }
   Span { start: at, width }
 }

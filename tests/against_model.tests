@@ -1,4 +1,4 @@
-import slots { Direction, Move, Row }
+import slots { Direction, Move, Refusal, Row }
 import ./model { Model, Piece, all_models }
 
 fn row_of(model: Model) -> Row<Char> {
@@ -40,25 +40,37 @@ fn make_move(edit model: Model, move: Move) {
   model.add(Piece { ..piece, start: move.to })
 }
 
-// Places an item in both, and expects the same row.
+// Places an item in both, and expects the same row or the same refusal.
 fn place_in_both(edit row: Row<Char>, edit model: Model, item: Piece, prefer: Direction) {
-  if model.placed(item, prefer) is some(next) {
-    plan = row.preview(item.start, item.width, prefer)
-    row.apply(plan, item.name)
-    for move in plan.moves { make_move(edit model, move) }
-    model.add(item)
-    expect model == next
-  } else {
-    expect row.place(item.name, item.start, item.width, prefer) fails _
+  next = model.placed(item, prefer) catch refusal {
+    expect row.preview(item.start, item.width, prefer) fails given and given == refusal
+    expect row.place(item.name, item.start, item.width, prefer) fails given and given == refusal
+    expect model_of(row) == model
+    return
   }
 
+  plan = row.preview(item.start, item.width, prefer)
+  row.apply(plan, item.name)
+  for move in plan.moves { make_move(edit model, move) }
+  model.add(item)
+  expect model == next and model_of(row) == model
+}
+
+fn add_wall_to_both(edit row: Row<Char>, edit model: Model, at: Int, width: Int) {
+  expect refusal_of(() => row.add_wall(at, width)) == refusal_of(() => model.add_wall(at, width))
   expect model_of(row) == model
 }
 
+fn refusal_of(call: fn() fails Refusal) -> Refusal? {
+  call() catch refusal { return refusal }
+  none
+}
+
+// The spots include some that are too narrow, or outside the row, or both.
 fn try_every_spot(original: Model) {
   original_row = row_of(original)
-  for start in 0..original.size {
-    for width in 1..=original.size - start {
+  for start in -1..=original.size + 1 {
+    for width in -1..=original.size + 1 - start {
       for prefer in Direction.all {
         var row = copy original_row, model = copy original
         place_in_both(edit row, edit model, Piece { name: 'X', start, width }, prefer)
@@ -75,25 +87,30 @@ test "every placement in every row of up to 8 slots that has no walls" {
   for model in all_models(each(6..=8), []) { try_every_spot(model) }
 }
 
-// Tries every start that no wall separates from the slot.
-fn nearest_by_trial(model: Model, slot: Int, width: Int, prefer: Direction) -> Int? {
-  walls = model.pieces.filter(piece => piece.name == '#')
-  starts = List.filled_by(model.size, start => start).filter(start => {
-    is_cut_off = walls.any(wall => wall.overlaps(min(start, slot), (start - slot).abs() + 1))
-    not is_cut_off and model.placed(Piece { name: 'X', start, width }, prefer) is not none
-  })
-
-  starts.min_by(start => ((start - slot).abs(), if prefer == :left { start } else { -start }))
+test "every new wall in every row of up to 5 slots" {
+  for original in all_models(each(0..=5), [0, 1, 2]) {
+    original_row = row_of(original)
+    for at in -1..=original.size + 1 {
+      for width in -1..=original.size + 1 - at {
+        var row = copy original_row, model = copy original
+        add_wall_to_both(edit row, edit model, at, width)
+      }
+    }
+  }
 }
 
 test "the nearest fit from every slot of every small row" {
   prefer = each(Direction.all)
   for model in all_models(5, [0, 1, 2]) + all_models(7, []) {
     row = row_of(model)
-    for slot in 0..model.size {
-      for width in 1..=model.size {
-        found = some(Int(row.nearest_fit(slot, width, prefer))) catch _ { none }
-        expect found == nearest_by_trial(model, slot, width, prefer)
+    for slot in -1..=model.size {
+      for width in 0..=model.size {
+        expected = model.nearest_fit(slot, width, prefer) catch refusal {
+          expect row.nearest_fit(slot, width, prefer) fails given and given == refusal
+          continue
+        }
+
+        expect row.nearest_fit(slot, width, prefer) == expected
       }
     }
   }
@@ -115,16 +132,7 @@ test "any series of calls agrees with the model" (steps: List<Step>) {
         index = model.pieces.find_where(piece => piece.name != '#' and piece.overlaps(slot, 1))
         expect row.remove(slot) == index.map(found => model.pieces.remove(found).name)
       }
-      :add_wall(start, width) => {
-        is_inside = 0 <= start <= model.size - width
-        if is_inside and not model.pieces.any(piece => piece.overlaps(start, width)) {
-          row.add_wall(start, width)
-          wall = Piece { name: '#', start, width }
-          if wall.overlaps(0, model.size) and not model.pieces.has(wall) { model.add(wall) }
-        } else {
-          expect row.add_wall(start, width) fails _
-        }
-      }
+      :add_wall(start, width) => add_wall_to_both(edit row, edit model, start, width)
     }
 
     expect model_of(row) == model

@@ -43,6 +43,18 @@ test "an item needs at least one slot, inside the row and clear of its walls" {
   expect picture_of(row) == "..#..|.."
 }
 
+test "of several reasons to refuse, the width comes first, then the row's ends, and then a wall" {
+  var row = row_of("a#")
+  width = each(-1, 0)
+  expect row.place('x', -1, width) fails :too_narrow
+  expect row.nearest_fit(-1, width) fails :too_narrow
+  expect row.add_wall(-1, -1) fails :too_narrow
+  expect row.place('x', 0, 3) fails :outside_row
+  expect row.add_wall(0, 3) fails :outside_row
+  expect row.place('x', 0, 2) fails :on_wall
+  expect row.add_wall(0, 2) fails :on_wall
+}
+
 test "a row of no slots holds nothing" {
   var row = row_of("")
   row.add_wall(0, 0)

@@ -1,6 +1,6 @@
 // A slow version of the spec, which tries every way to arrange a row. It calls nothing of the
 // package's.
-import slots { Direction }
+import slots { Direction, Refusal }
 
 // A wall's name is '#', and each item has a letter of its own.
 pub data Piece { name: Char, start: Int, width: Int }
@@ -43,13 +43,46 @@ fn Model.cost(self, after: [Piece], prefer: Direction) -> (Int, Int, Int) {
   (shifts.count(shift => shift != 0), -preferred, shifts.sum(shift => shift.abs()))
 }
 
-// The row with a new item in it, or none if that's impossible.
-pub fn Model.placed(self, item: Piece, prefer: Direction) -> Model? {
-  if item.width < 1 or item.start < 0 or item.start + item.width > @size { return none }
+fn Model.has_wall_on(self, at: Int, width: Int) -> Bool {
+  @pieces.any(piece => piece.name == '#' and piece.overlaps(at, width))
+}
+
+fn Model.check_slots(self, at: Int, width: Int) fails Refusal {
+  if at < 0 or at + width > @size { fail :outside_row }
+  if @has_wall_on(at, width) { fail :on_wall }
+}
+
+// The row with a new item in it.
+pub fn Model.placed(self, item: Piece, prefer: Direction) -> Model fails Refusal {
+  if item.width < 1 { fail :too_narrow }
+  @check_slots(item.start, item.width)
   clear = @arrangements().filter(after => not after.any(p => p.overlaps(item.start, item.width)))
-  var next = Model { size: @size, pieces: try clear.min_by(after => @cost(after, prefer)) }
+  best = clear.min_by(after => @cost(after, prefer)) else fail :no_room
+  var next = Model { size: @size, pieces: best }
   next.add(item)
   next
+}
+
+pub fn Model.add_wall(edit self, at: Int, width: Int) fails Refusal {
+  if width < 0 { fail :too_narrow }
+  @check_slots(at, width)
+  if @pieces.any(piece => piece.overlaps(at, width)) { fail :on_item }
+  wall = Piece { name: '#', start: at, width }
+  if wall.overlaps(0, @size) and not @pieces.has(wall) { @add(wall) }
+}
+
+// Tries every start that no wall separates from the slot.
+pub fn Model.nearest_fit(self, slot: Int, width: Int, prefer: Direction) -> Int fails Refusal {
+  if width < 1 { fail :too_narrow }
+  @check_slots(slot, 1)
+  starts = List.filled_by(@size, start => start).filter(start => {
+    if @has_wall_on(min(start, slot), (start - slot).abs() + 1) { return false }
+    _ = @placed(Piece { name: 'X', start, width }, prefer) catch _ { return false }
+    true
+  })
+
+  starts.min_by(start => ((start - slot).abs(), if prefer == :left { start } else { -start }))
+    else fail :no_room
 }
 
 // Every row of a size, whose walls have the given widths.
