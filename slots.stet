@@ -6,7 +6,7 @@ pub module
 must only panic explicitly
 
 import ./layout/fit { nearest_start }
-import ./layout/geometry { Block, covering, has_wall, in_the_way, is_layout }
+import ./layout/geometry { Block, covering, has_wall, in_the_way, is_layout, overlaps }
 import ./layout/moves { list_moves, push_and_insert }
 import ./layout/push_proofs
 import ./layout/rules { are_the_moves, is_clearing, is_no_better, is_snug }
@@ -68,6 +68,14 @@ pub fn Row.new(size: Size) -> Row<T> {
 // Builds a wall on vacant slots. A wall of width 0 fills none, and stands just before slot `at`.
 pub fn Row.add_wall(edit self, at: Int, width: Int = 1) fails Refusal {
   claim if fails { identical(self, old self) }
+  claim if succeeds { @is_after_walling(old self, Span { start: at, width }) }
+  claim if (old self).objection(at, width, 0) is some(refusal) {
+    fails given and given == refusal
+  } else if any block in old @blocks { overlaps(block, Span { start: at, width }) } {
+    fails :on_item
+  } else {
+    succeeds
+  }
 
   spot = @spot(at, width, least_width: 0)
   run = in_the_way(@blocks, spot)
@@ -225,6 +233,25 @@ fn Row.find_push(self, spot: Span, prefer: Direction) -> Push fails Refusal {
   }
 
   best else fail :no_room
+}
+
+// Why nothing could go on these slots, even if the row had no items.
+spec fn Row.objection(self, at: Int, width: Int, least_width: Size) -> Refusal? {
+  if width < least_width { return :too_narrow }
+  if at < 0 or at + width > @size { return :outside_row }
+  spot = Span { start: at, width }
+  if any block in @blocks { block.is_wall and overlaps(block, spot) } { :on_wall } else { none }
+}
+
+// This row is `before` with a wall on the spot, which is added unless it was there already.
+spec fn Row.is_after_walling(self, before: Row<T>, spot: Span) -> Bool {
+  wall = Block { start: spot.start, width: spot.width, is_wall: true }
+  if before.blocks.has(wall) { return identical(self, before) }
+  @size == before.size and any index in 0..@blocks.size {
+    @blocks[index] == wall
+      and @blocks.without(index) == before.blocks
+      and identical(@values.without(index), before.values)
+  }
 }
 
 // This row is `before` with a new item on the spot. The others have kept their values, widths and
