@@ -9,8 +9,11 @@ import ./layout/fit { nearest_start }
 import ./layout/geometry { Block, covering, has_wall, in_the_way, is_layout, overlaps }
 import ./layout/moves { list_moves, push_and_insert }
 import ./layout/push_proofs
-import ./layout/rules { are_the_moves, is_clearing, is_no_better, is_snug }
+import ./layout/rules {
+  after_moves, are_the_moves, can_be_made_in_turn, is_clearing, is_no_better, is_snug,
+}
 import ./layout/search { Push, best_push }
+import ./layout/turn_proofs
 
 // Some adjacent slots, given by `start` and `width`. `end()` is the first slot after them.
 pub type Span = geometry.Span
@@ -123,6 +126,7 @@ pub fn Row.apply(edit self, plan: Plan, take value: T) fails Refusal {
   spec others = @blocks.without(push.split)
   proof push_proofs.push_clears_the_spot(old @blocks, others, plan.spot, push)
   proof push_proofs.push_makes_its_moves(old @blocks, others, plan.spot, push, plan.moves)
+  proof turn_proofs.moves_work_in_turn(old @blocks, plan.spot, push, plan.moves)
 }
 
 // Previews and applies in one call, and returns the moves that it made.
@@ -265,4 +269,6 @@ spec fn Row.is_after_placing(self, before: Row<T>, value: T, spot: Span, made: [
     and is_clearing(before.blocks, others, spot)
     and is_snug(before.blocks, others, spot)
     and are_the_moves(before.blocks, others, made)
+    and can_be_made_in_turn(before.blocks, made)
+    and others == after_moves(before.blocks, made)
 }

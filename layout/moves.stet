@@ -15,7 +15,7 @@ pub fn list_moves(blocks: [Block], spot: Span, push: Push) -> List<Move> {
 }
 
 // The index of the block that moves on a turn.
-fn mover(push: Push, turn: Size) -> Int {
+pub fn mover(push: Push, turn: Size) -> Int {
   left_count = push.split - push.first
   if turn < left_count { push.first + turn } else { push.last - 1 - (turn - left_count) }
 }

@@ -54,14 +54,40 @@ pub spec fn is_move_of(before: [Block], after: [Block], index: Int, move: Move) 
     and move.width == before[index].width
 }
 
-// Every move that's listed is made, and every move that's made is listed.
+// Every move that's listed is made, and every move that's made is listed just once.
 pub spec fn are_the_moves(before: [Block], after: [Block], moves: [Move]) -> Bool {
   (every move in moves {
     any i in 0..before.size { is_move_of(before, after, i, move) }
   })
-    and every i in 0..before.size {
+    and (every i in 0..before.size {
       shift(before, after, i) == 0 or any move in moves { is_move_of(before, after, i, move) }
+    })
+    and every later in 0..moves.size {
+      every earlier in 0..later { moves[earlier].from != moves[later].from }
     }
+}
+
+// The block is the item that a move names.
+pub spec fn is_named_by(block: Block, move: Move) -> Bool {
+  not block.is_wall and block.start == move.from and block.width == move.width
+}
+
+// Where the blocks stand once someone has made these moves by hand, one after another.
+pub spec fn after_moves(before: [Block], moves: [Move]) -> [Block] {
+  claim result.size == before.size
+
+  move = moves.last() else return before
+  after_moves(before, moves[..moves.size - 1]).map(block => {
+    if is_named_by(block, move) { Block { ..block, start: move.to } } else { block }
+  })
+}
+
+// When its turn comes, each move finds its item, which neither lands on nor passes anything.
+pub spec fn can_be_made_in_turn(before: [Block], moves: [Move]) -> Bool {
+  every turn, move in moves {
+    (any block in after_moves(before, moves[..turn]) { is_named_by(block, move) })
+      and is_in_order(after_moves(before, moves[..turn + 1]))
+  }
 }
 
 // Going from `before` to `other` takes more moves than these, or as many with no more of them in
