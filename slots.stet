@@ -9,9 +9,7 @@ import ./layout/fit { nearest_start }
 import ./layout/geometry { Block, covering, has_wall, in_the_way, is_layout, overlaps }
 import ./layout/moves { list_moves, push_and_insert }
 import ./layout/push_proofs
-import ./layout/rules {
-  after_moves, are_the_moves, can_be_made_in_turn, is_clearing, is_no_better, is_snug,
-}
+import ./layout/rules { after_moves, is_clearing, is_no_better, make_room }
 import ./layout/search { Push, best_push }
 import ./layout/turn_proofs
 
@@ -93,6 +91,14 @@ pub fn Row.add_wall(edit self, at: Int, width: Int = 1) fails Refusal {
 // Works out how to clear the `width` slots that start with `at`, by moving the fewest items.
 pub fn Row.preview(self, at: Int, width: Int = 1, prefer: Direction = :right) -> Plan
     fails Refusal {
+  // The plan is for what was asked, and its moves make room there.
+  claim if succeeds {
+    result.spot.start == at
+      and result.spot.width == width
+      and result.prefer == prefer
+      and make_room(@blocks, result.moves, result.spot)
+  }
+
   // If there's any legal way to clear the spot, there's a plan, and it's at least as good.
   claim if at >= 0 and width >= 1 and at + width <= @size {
     every other: List<Block> {
@@ -102,9 +108,13 @@ pub fn Row.preview(self, at: Int, width: Int = 1, prefer: Direction = :right) ->
     }
   }
 
+  claim if @objection(at, width, 1) is not none { fails }
+  claim if fails given { given == (@objection(at, width, 1) else :no_room) }
+
   spot = @spot(at, width, least_width: 1)
   push = @find_push(spot, prefer)
   plan = Plan { spot, prefer, moves: list_moves(@blocks, spot, push) }
+  proof push_proofs.push_makes_room(@blocks, spot, push, plan.moves)
   proof push_proofs.moves_are_counted(@blocks, spot, push, plan.moves, prefer)
   plan
 }
@@ -123,9 +133,7 @@ pub fn Row.apply(edit self, plan: Plan, take value: T) fails Refusal {
   push_and_insert(edit @blocks, plan.spot, push)
   @values.insert(push.split, some(value))
 
-  spec others = @blocks.without(push.split)
-  proof push_proofs.push_clears_the_spot(old @blocks, others, plan.spot, push)
-  proof push_proofs.push_makes_its_moves(old @blocks, others, plan.spot, push, plan.moves)
+  proof push_proofs.push_makes_room(old @blocks, plan.spot, push, plan.moves)
   proof turn_proofs.moves_work_in_turn(old @blocks, plan.spot, push, plan.moves)
 }
 
@@ -149,6 +157,9 @@ pub fn Row.place(
       }
     }
   }
+
+  claim if (old self).objection(at, width, 1) is not none { fails }
+  claim if fails given { given == ((old self).objection(at, width, 1) else :no_room) }
 
   plan = @preview(at, width, prefer)
   @apply(plan, value)
@@ -262,13 +273,9 @@ spec fn Row.is_after_walling(self, before: Row<T>, spot: Span) -> Bool {
 // order, and have made just these moves, which take them no further than they have to go.
 spec fn Row.is_after_placing(self, before: Row<T>, value: T, spot: Span, made: [Move]) -> Bool {
   index = covering(@blocks, spot.start) else return false
-  others = @blocks.without(index)
   @blocks[index].span() == spot
     and identical(@values[index], some(value))
     and identical(@values.without(index), before.values)
-    and is_clearing(before.blocks, others, spot)
-    and is_snug(before.blocks, others, spot)
-    and are_the_moves(before.blocks, others, made)
-    and can_be_made_in_turn(before.blocks, made)
-    and others == after_moves(before.blocks, made)
+    and @blocks.without(index) == after_moves(before.blocks, made)
+    and make_room(before.blocks, made, spot)
 }

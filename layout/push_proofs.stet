@@ -2,11 +2,13 @@
 import ./geometry { Block, Direction, Move, Run, Span, is_in_order, is_layout, overlaps }
 import ./moves { is_pushed_block, lists_push }
 import ./rules {
-  are_the_moves, count_going, count_moved, goes, is_clearing, is_move_of, is_snug, shift,
+  after_moves, are_the_moves, count_going, count_moved, goes, is_clearing, is_move_of, is_snug,
+  make_room, shift,
 }
 import ./search {
   Push, blocks_need_room, is_blocked, is_push, is_searchable, must_move, offers_no_better,
 }
+import ./turn_proofs { moves_work_in_turn, neighbors_give_order }
 
 // `after` is what a push makes of `before`.
 spec fn is_outcome(before: [Block], after: [Block], spot: Span, push: Push) -> Bool {
@@ -17,13 +19,26 @@ spec fn is_outcome(before: [Block], after: [Block], spot: Span, push: Push) -> B
     and every i in 0..after.size { is_pushed_block(before, spot, push, i, after[i]) }
 }
 
-pub proof fn push_clears_the_spot(before: [Block], after: [Block], spot: Span, push: Push) {
+pub proof fn push_makes_room(before: [Block], spot: Span, push: Push, listed: [Move]) {
+  require is_layout(before), spot.width > 0
+  require is_push(before, spot, push), lists_push(before, spot, push, listed)
+  claim make_room(before, listed, spot)
+
+  after = after_moves(before, listed)
+  moves_work_in_turn(before, spot, push, listed)
+  neighbors_give_order(after)
+  prove after[push.split - 1].end() <= spot.start and spot.end() <= after[push.split].start
+  push_clears_the_spot(before, after, spot, push)
+  push_makes_its_moves(before, after, spot, push, listed)
+}
+
+proof fn push_clears_the_spot(before: [Block], after: [Block], spot: Span, push: Push) {
   require is_outcome(before, after, spot, push), is_in_order(after)
   require every block in after { not overlaps(block, spot) }
   claim is_clearing(before, after, spot) and is_snug(before, after, spot)
 }
 
-pub proof fn push_makes_its_moves(
+proof fn push_makes_its_moves(
   before: [Block],
   after: [Block],
   spot: Span,

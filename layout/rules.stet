@@ -90,6 +90,15 @@ pub spec fn can_be_made_in_turn(before: [Block], moves: [Move]) -> Bool {
   }
 }
 
+// Made one at a time, these moves clear the spot, and take no item further than it has to go.
+pub spec fn make_room(before: [Block], moves: [Move], spot: Span) -> Bool {
+  after = after_moves(before, moves)
+  can_be_made_in_turn(before, moves)
+    and is_clearing(before, after, spot)
+    and is_snug(before, after, spot)
+    and are_the_moves(before, after, moves)
+}
+
 // Going from `before` to `other` takes more moves than these, or as many with no more of them in
 // the preferred direction.
 pub spec fn is_no_better(
