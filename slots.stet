@@ -122,7 +122,13 @@ pub fn Row.preview(self, at: Int, width: Int = 1, prefer: Direction = :right) ->
 // Makes a plan's moves, and puts an item on its spot. It fails with :stale_plan unless a preview
 // would give the same plan now.
 pub fn Row.apply(edit self, plan: Plan, take value: T) fails Refusal {
-  claim if fails { identical(self, old self) }
+  // A plan is accepted exactly when a preview would give it now.
+  claim if (old self).preview(plan.spot.start, plan.spot.width, plan.prefer) returns fresh {
+    succeeds == (plan == fresh)
+  }
+
+  claim if (old self).preview(plan.spot.start, plan.spot.width, plan.prefer) fails _ { fails }
+  claim if fails { fails :stale_plan and identical(self, old self) }
   claim if succeeds {
     @is_after_placing(old self, old value, plan.spot, plan.moves)
   }

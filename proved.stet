@@ -1,0 +1,12 @@
+// Laws about several calls, which are made as a user would make them. This file is only here for
+// its proofs.
+import ./slots { Direction, Refusal, Row }
+
+// A plan that has just been previewed is accepted.
+pub fn preview_then_apply(edit row: Row<Text>, name: Text, at: Int, width: Int, prefer: Direction)
+    fails Refusal {
+  claim succeeds
+
+  plan = row.preview(at, width, prefer) catch _ { return }
+  row.apply(plan, name)
+}
