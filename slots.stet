@@ -9,7 +9,7 @@ import ./layout/fit { nearest_start }
 import ./layout/geometry { Block, covering, has_wall, in_the_way, is_layout, overlaps }
 import ./layout/moves { list_moves, push_and_insert }
 import ./layout/push_proofs
-import ./layout/rules { after_moves, is_clearing, is_no_better, make_room }
+import ./layout/rules { after_moves, is_clearing, is_no_better, make_room, vacancies_around }
 import ./layout/search { Push, best_push }
 import ./layout/turn_proofs
 
@@ -176,6 +176,16 @@ pub fn Row.place(
 // It fails with :no_room only if they have fewer than `width` vacancies between them.
 pub fn Row.nearest_fit(self, at: Int, width: Int = 1, prefer: Direction = :right) -> Size
     fails Refusal {
+  claim if width < 1 {
+    fails :too_narrow
+  } else if @objection(at, 1, 1) is some(refusal) {
+    fails given and given == refusal
+  } else if vacancies_around(@blocks, at, @size) < width {
+    fails :no_room
+  } else {
+    succeeds
+  }
+
   if width < 1 { fail :too_narrow }
   slot = @slot(at) else fail :outside_row
   if slot is :wall(_) { fail :on_wall }

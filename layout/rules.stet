@@ -112,3 +112,21 @@ pub spec fn is_no_better(
     or (count_moved(before, other) == moves.size
       and count_going(before, other, prefer) <= preferred)
 }
+
+// No wall is on either slot, or between them.
+pub spec fn share_walls(blocks: [Block], slot: Int, other: Int) -> Bool {
+  every block in blocks {
+    if block.is_wall {
+      block.end() <= min(slot, other) or max(slot, other) < block.start
+    }
+  }
+}
+
+pub spec fn is_vacant(blocks: [Block], slot: Int) -> Bool {
+  every block in blocks { slot < block.start or block.end() <= slot }
+}
+
+// How many of a row's first `size` slots are vacant, and between the same walls as this one.
+pub spec fn vacancies_around(blocks: [Block], slot: Int, size: Int) -> Int {
+  range_list(0, size).count(other => is_vacant(blocks, other) and share_walls(blocks, slot, other))
+}
