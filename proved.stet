@@ -10,3 +10,18 @@ pub fn preview_then_apply(edit row: Row<Text>, name: Text, at: Int, width: Int, 
   plan = row.preview(at, width, prefer) catch _ { return }
   row.apply(plan, name)
 }
+
+// An item can be placed at its nearest fit, whichever way the push is then asked to go.
+pub fn fit_then_place(
+  edit row: Row<Text>,
+  name: Text,
+  at: Int,
+  width: Int,
+  prefer_fit: Direction,
+  prefer_push: Direction,
+) fails Refusal {
+  claim succeeds
+
+  start = row.nearest_fit(at, width, prefer_fit) catch _ { return }
+  row.place(name, start, width, prefer_push)
+}

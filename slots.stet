@@ -9,7 +9,10 @@ import ./layout/fit { nearest_start }
 import ./layout/geometry { Block, covering, has_wall, in_the_way, is_layout, overlaps }
 import ./layout/moves { list_moves, push_and_insert }
 import ./layout/push_proofs
-import ./layout/rules { after_moves, is_clearing, is_no_better, make_room, vacancies_around }
+import ./layout/rules {
+  after_moves, can_clear, is_as_near, is_clearing, is_no_better, make_room, share_walls,
+  vacancies_around,
+}
 import ./layout/search { Push, best_push }
 import ./layout/turn_proofs
 
@@ -108,6 +111,7 @@ pub fn Row.preview(self, at: Int, width: Int = 1, prefer: Direction = :right) ->
     }
   }
 
+  claim succeeds == can_clear(@blocks, at, width)
   claim if @objection(at, width, 1) is not none { fails }
   claim if fails given { given == (@objection(at, width, 1) else :no_room) }
 
@@ -164,6 +168,7 @@ pub fn Row.place(
     }
   }
 
+  claim succeeds == can_clear(old @blocks, at, width)
   claim if (old self).objection(at, width, 1) is not none { fails }
   claim if fails given { given == ((old self).objection(at, width, 1) else :no_room) }
 
@@ -176,6 +181,16 @@ pub fn Row.place(
 // It fails with :no_room only if they have fewer than `width` vacancies between them.
 pub fn Row.nearest_fit(self, at: Int, width: Int = 1, prefer: Direction = :right) -> Size
     fails Refusal {
+  claim if succeeds {
+    share_walls(@blocks, at, result) and can_clear(@blocks, result, width)
+  }
+
+  claim every other: Int {
+    if share_walls(@blocks, at, other) and can_clear(@blocks, other, width) {
+      succeeds and is_as_near(at, result, other, prefer)
+    }
+  }
+
   claim if width < 1 {
     fails :too_narrow
   } else if @objection(at, 1, 1) is some(refusal) {

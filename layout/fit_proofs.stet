@@ -1,6 +1,8 @@
 // Why the nearest start keeps the promises in rules.stet. None of this is compiled.
-import ./geometry { Block, is_layout }
-import ./rules { is_vacant, share_walls, vacancies_around }
+import ./geometry { Block, Span, is_layout, overlaps }
+import ./rules { can_clear, is_clearing, is_vacant, share_walls, vacancies_around }
+import ./search { blocks_need_room, filled, packed_start }
+import ./turn_proofs { neighbors_give_order }
 
 // `left` and `right` are the indexes of the nearest wall on each side of a slot.
 pub spec fn are_walls_around(blocks: [Block], slot: Int, left: Int, right: Int) -> Bool {
@@ -44,4 +46,98 @@ pub proof fn nothing_beyond_is_counted(
 
   prove every other in 0..blocks[left].start { not share_walls(blocks, slot, other) }
   prove every other in blocks[right].start..size { not share_walls(blocks, slot, other) }
+}
+
+// Where the items before `split` end, if they're packed against the left wall.
+pub spec fn lowest_start(blocks: [Block], left: Int, split: Int) -> Int {
+  wall = blocks.get(left) else return 0
+  wall.start + filled(blocks, split) - filled(blocks, left)
+}
+
+// The items before `split` have room left of a new one, and the rest have room right of it.
+pub spec fn fits(
+  blocks: [Block],
+  left: Int,
+  right: Int,
+  split: Int,
+  start: Int,
+  width: Int,
+) -> Bool {
+  wall = blocks.get(right) else return false
+  left < split <= right
+    and lowest_start(blocks, left, split) <= start
+    and start + width + filled(blocks, right) - filled(blocks, split) <= wall.start
+}
+
+// One way to clear the spot is to pack all the items between the walls against it.
+pub proof fn fit_can_be_cleared(
+  blocks: [Block],
+  slot: Int,
+  left: Int,
+  right: Int,
+  split: Int,
+  start: Int,
+  width: Int,
+) {
+  require are_walls_around(blocks, slot, left, right), blocks.size <= 1 << 48
+  require width >= 1, fits(blocks, left, right, split, start, width)
+  claim share_walls(blocks, slot, start) and can_clear(blocks, start, width)
+
+  blocks_need_room(blocks, blocks, left + 1, split)
+  blocks_need_room(blocks, blocks, split, right)
+  spot = Span { start, width }
+  prove every i in left + 1..right {
+    blocks[left].end()
+      <= packed_start(blocks, spot, split, i)
+      <= blocks[right].start - blocks[i].width
+  } by {
+    blocks_need_room(blocks, blocks, left + 1, i)
+    blocks_need_room(blocks, blocks, i + 1, right)
+  }
+
+  packed = range_list(0, blocks.size).map(i => packed_block(blocks, left, right, split, spot, i))
+  prove every i in left + 1..right { packed[i].start == packed_start(blocks, spot, split, i) }
+  neighbors_give_order(packed)
+  prove packed[split - 1].end() <= start and start + width <= packed[split].start
+  prove is_clearing(blocks, packed, spot)
+}
+
+spec fn packed_block(
+  blocks: [Block],
+  left: Int,
+  right: Int,
+  split: Int,
+  spot: Span,
+  index: Int,
+) -> Block {
+  block = blocks.get(index) else Block { start: 0, width: 0, is_wall: true }
+  start = packed_start(blocks, spot, split, index)
+  if left < index < right and 0 <= start <= 1 << 56 { Block { ..block, start } } else { block }
+}
+
+// Any way to clear a spot between the walls splits their items somewhere.
+pub proof fn clearing_is_a_fit(
+  blocks: [Block],
+  slot: Int,
+  left: Int,
+  right: Int,
+  start: Int,
+  width: Int,
+) {
+  require are_walls_around(blocks, slot, left, right)
+  require share_walls(blocks, slot, start), can_clear(blocks, start, width)
+  claim any split in left + 1..right + 1 { fits(blocks, left, right, split, start, width) }
+
+  prove every other: List<Block> {
+    if is_clearing(blocks, other, Span { start, width }) {
+      any split in left + 1..right + 1 { fits(blocks, left, right, split, start, width) }
+    }
+  } by {
+    first_after = other.find_where(block => block.end() > start) else other.size
+    prove other[left].end() <= start < other[right].start
+    prove left < first_after <= right
+    blocks_need_room(blocks, other, left, first_after - 1)
+    blocks_need_room(blocks, other, first_after, right)
+    prove fits(blocks, left, right, first_after, start, width)
+  }
 }

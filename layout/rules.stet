@@ -130,3 +130,16 @@ pub spec fn is_vacant(blocks: [Block], slot: Int) -> Bool {
 pub spec fn vacancies_around(blocks: [Block], slot: Int, size: Int) -> Int {
   range_list(0, size).count(other => is_vacant(blocks, other) and share_walls(blocks, slot, other))
 }
+
+// The slots are in the row, and there's some legal way to clear them.
+pub spec fn can_clear(blocks: [Block], start: Int, width: Int) -> Bool {
+  right_end = blocks.last() else return false
+  if start < 0 or width < 1 or start + width > right_end.start { return false }
+  any other: List<Block> { is_clearing(blocks, other, Span { start, width }) }
+}
+
+// `start` is nearer to the slot than `other` is, or as near and no less in the preferred direction.
+pub spec fn is_as_near(slot: Int, start: Int, other: Int, prefer: Direction) -> Bool {
+  lead = max(other - slot, slot - other) - max(start - slot, slot - start)
+  lead > 0 or (lead == 0 and not goes(other - start, prefer))
+}
