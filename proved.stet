@@ -25,3 +25,19 @@ pub fn fit_then_place(
   start = row.nearest_fit(at, width, prefer_fit) catch _ { return }
   row.place(name, start, width, prefer_push)
 }
+
+// An edit through `get` changes that item's value, on all of its slots, and nothing else.
+pub fn rename(edit row: Row<Text>, at: Int, name: Text) {
+  claim row.size == old row.size
+    and row.items() == (old row).items()
+    and row.walls() == (old row).walls()
+  claim every slot: Int {
+    if (old row).slot(at) is some(:item(span)) and span.start <= slot < span.end() {
+      row.get(slot) == name
+    } else {
+      row.get(slot) == (old row).get(slot)
+    }
+  }
+
+  if edit row.get(at) is some(item) { item = name }
+}

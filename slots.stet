@@ -10,8 +10,8 @@ import ./layout/geometry { Block, covering, has_wall, in_the_way, is_layout, ove
 import ./layout/moves { list_moves, push_and_insert }
 import ./layout/push_proofs
 import ./layout/rules {
-  after_moves, can_clear, is_as_near, is_clearing, is_no_better, make_room, share_walls,
-  vacancies_around,
+  after_moves, can_clear, is_as_near, is_clearing, is_no_better, is_vacant, lists_each, make_room,
+  share_walls, vacancies_around,
 }
 import ./layout/search { Push, best_push }
 import ./layout/turn_proofs
@@ -65,6 +65,8 @@ pub type Row<T: Owned> {
 
 // Makes a row of vacant slots.
 pub fn Row.new(size: Size) -> Row<T> {
+  claim result.size == size and result.items().is_empty() and result.walls().is_empty()
+
   left_end = Block { start: 0, width: 0, is_wall: true }
   Row { size, blocks: [left_end, Block { ..left_end, start: size }], values: [none, none] }
 }
@@ -231,8 +233,25 @@ pub fn Row.get(self, slot: Int) -> edit T? {
   try value
 }
 
+// These are the claims of `get`, which can't have its own because it returns a place.
+pub proof fn get_finds_the_value(row: Row<Int>, slot: Int) {
+  claim if is_vacant(row.blocks, slot) { row.get(slot) is none }
+  claim every i, block in row.blocks {
+    if block.start <= slot < block.end() { identical(row.get(slot), row.values[i]) }
+  }
+}
+
 // Says what a slot is used for, or returns none if the row has no such slot.
 pub fn Row.slot(self, slot: Int) -> Slot? {
+  claim (result is none) == (slot < 0 or slot >= @size)
+  claim if 0 <= slot < @size and is_vacant(@blocks, slot) { result == :vacant }
+  claim every block in @blocks {
+    if block.start <= slot < block.end() {
+      span = Span { start: block.start, width: block.width }
+      if block.is_wall { result == :wall(span) } else { result == :item(span) }
+    }
+  }
+
   if slot < 0 or slot >= @size { return none }
   block = @blocks[covering(@blocks, slot) else return :vacant]
   if block.is_wall { :wall(block.span()) } else { :item(block.span()) }
@@ -240,11 +259,15 @@ pub fn Row.slot(self, slot: Int) -> Slot? {
 
 // Lists where the items are, from left to right.
 pub fn Row.items(self) -> List<Span> {
+  claim lists_each(@blocks, result, is_wall: false)
+
   @blocks.filter(block => not block.is_wall).map(block => block.span())
 }
 
 // Lists the walls from left to right.
 pub fn Row.walls(self) -> List<Span> {
+  claim lists_each(@blocks[1..@blocks.size - 1], result, is_wall: true)
+
   @blocks[1..@blocks.size - 1].filter(block => block.is_wall).map(block => block.span())
 }
 

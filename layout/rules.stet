@@ -143,3 +143,12 @@ pub spec fn is_as_near(slot: Int, start: Int, other: Int, prefer: Direction) -> 
   lead = max(other - slot, slot - other) - max(start - slot, slot - start)
   lead > 0 or (lead == 0 and not goes(other - start, prefer))
 }
+
+// These are the spans of all the walls, or of all the items, from left to right.
+pub spec fn lists_each(blocks: [Block], spans: [Span], is_wall: Bool) -> Bool {
+  spans.size == blocks.count(block => block.is_wall == is_wall)
+    and (every span: Span {
+      spans.has(span) == blocks.has(Block { start: span.start, width: span.width, is_wall })
+    })
+    and every i in 1..spans.size { spans[i - 1].end() <= spans[i].start }
+}
