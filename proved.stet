@@ -28,6 +28,7 @@ pub fn fit_then_place(
 
 // An edit through `get` changes that item's value, on all of its slots, and nothing else.
 pub fn rename(edit row: Row<Text>, at: Int, name: Text) {
+  claim never panics
   claim row.size == old row.size
     and row.items() == (old row).items()
     and row.walls() == (old row).walls()

@@ -170,6 +170,7 @@ pub fn Row.place(
     }
   }
 
+  claim terminates
   claim succeeds == can_clear(old @blocks, at, width)
   claim if (old self).objection(at, width, 1) is not none { fails }
   claim if fails given { given == ((old self).objection(at, width, 1) else :no_room) }
@@ -183,6 +184,7 @@ pub fn Row.place(
 // It fails with :no_room only if they have fewer than `width` vacancies between them.
 pub fn Row.nearest_fit(self, at: Int, width: Int = 1, prefer: Direction = :right) -> Size
     fails Refusal {
+  claim never panics
   claim if succeeds {
     share_walls(@blocks, at, result) and can_clear(@blocks, result, width)
   }

@@ -7,6 +7,7 @@ import ./rules { can_clear, is_as_near, share_walls, vacancies_around }
 // none if they have too few vacancies between them. The slot is in the row, and isn't a wall.
 pub fn nearest_start(blocks: [Block], slot: Size, width: Int, prefer: Direction) -> Size? {
   proved require is_layout(blocks) and width >= 1
+  proved require blocks[0].end() <= slot < blocks[blocks.size - 1].start
   proved require every block in blocks { not (block.is_wall and block.start <= slot < block.end()) }
   spec size = blocks[blocks.size - 1].start
   claim (result is none) == (vacancies_around(blocks, slot, size) < width)
