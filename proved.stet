@@ -2,12 +2,14 @@
 // its proofs.
 import ./slots { Direction, Refusal, Row }
 
-// A plan that has just been previewed is accepted.
+// A plan that has just been previewed is accepted, and the item is then found on each of its slots.
 pub fn preview_then_apply(edit row: Row<Text>, name: Text, at: Int, width: Int, prefer: Direction)
     fails Refusal {
-  claim succeeds
+  claim if (old row).preview(at, width, prefer) succeeds {
+    succeeds and every slot in at..at + width { row.get(slot) == name }
+  }
 
-  plan = row.preview(at, width, prefer) catch _ { return }
+  plan = row.preview(at, width, prefer)
   row.apply(plan, name)
 }
 
@@ -20,9 +22,11 @@ pub fn fit_then_place(
   prefer_fit: Direction,
   prefer_push: Direction,
 ) fails Refusal {
-  claim succeeds
+  claim if (old row).nearest_fit(at, width, prefer_fit) returns fit {
+    succeeds and every slot in fit..fit + width { row.get(slot) == name }
+  }
 
-  start = row.nearest_fit(at, width, prefer_fit) catch _ { return }
+  start = row.nearest_fit(at, width, prefer_fit)
   row.place(name, start, width, prefer_push)
 }
 
