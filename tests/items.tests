@@ -1,4 +1,4 @@
-import slots { Row, Span }
+import slots { Refusal, Row, Span }
 import ./pictures { picture_of, row_of }
 
 test "an item is found by any of its slots" {
@@ -53,6 +53,17 @@ test "of several reasons to refuse, the width comes first, then the row's ends, 
   expect row.add_wall(0, 3) fails :outside_row
   expect row.place('x', 0, 2) fails :on_wall
   expect row.add_wall(0, 2) fails :on_wall
+}
+
+test "each refusal has its own message" {
+  expect Refusal.all.map(refusal => "{refusal.name}: {refusal}") == [
+    "too_narrow: the width is too small",
+    "outside_row: those slots aren't all in the row",
+    "on_wall: a wall is in the way",
+    "on_item: an item is in the way",
+    "no_room: no push can clear those slots",
+    "stale_plan: the row has changed since the preview",
+  ]
 }
 
 test "a row of no slots holds nothing" {
