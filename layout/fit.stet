@@ -58,6 +58,8 @@ pub fn nearest_start(blocks: [Block], slot: Size, width: Int, prefer: Direction)
   for index in left_wall + 1..right_wall {
     invariant 0 <= lowest <= blocks[index].start and 0 <= best <= max(slot, lowest)
     invariant lowest == lowest_start(blocks, left_wall, index) and best <= lowest + spare
+
+    // The best start so far fits, and none that fits with an earlier split is nearer.
     invariant fits(blocks, left_wall, right_wall, best_split, best, width)
     invariant every split in left_wall + 1..index + 1 {
       every other: Int {

@@ -1,8 +1,7 @@
 // Why the nearest start keeps the promises in rules.stet. None of this is compiled.
-import ./geometry { Block, Span, is_layout, overlaps }
+import ./geometry { Block, Span, is_in_order, is_layout, overlaps }
 import ./rules { can_clear, is_clearing, is_vacant, share_walls, vacancies_around }
 import ./search { blocks_need_room, filled, packed_start }
-import ./turn_proofs { neighbors_give_order }
 
 // `left` and `right` are the indexes of the nearest wall on each side of a slot.
 pub spec fn are_walls_around(blocks: [Block], slot: Int, left: Int, right: Int) -> Bool {
@@ -23,9 +22,6 @@ pub proof fn gap_is_counted(blocks: [Block], slot: Int, left: Int, right: Int, i
 
   block = blocks[index]
   next = blocks[index + 1]
-  prove every other in block.start..next.start {
-    (is_vacant(blocks, other) and share_walls(blocks, slot, other)) == (other >= block.end())
-  }
 
   prove every size in block.start..next.start + 1 {
     vacancies_around(blocks, slot, size)
@@ -83,23 +79,18 @@ pub proof fn fit_can_be_cleared(
   require width >= 1, fits(blocks, left, right, split, start, width)
   claim share_walls(blocks, slot, start) and can_clear(blocks, start, width)
 
-  blocks_need_room(blocks, blocks, left + 1, split)
   blocks_need_room(blocks, blocks, split, right)
   spot = Span { start, width }
-  prove every i in left + 1..right {
-    blocks[left].end()
-      <= packed_start(blocks, spot, split, i)
-      <= blocks[right].start - blocks[i].width
-  } by {
-    blocks_need_room(blocks, blocks, left + 1, i)
-    blocks_need_room(blocks, blocks, i + 1, right)
-  }
 
   packed = range_list(0, blocks.size).map(i => packed_block(blocks, left, right, split, spot, i))
-  prove every i in left + 1..right { packed[i].start == packed_start(blocks, spot, split, i) }
   neighbors_give_order(packed)
   prove packed[split - 1].end() <= start and start + width <= packed[split].start
   prove is_clearing(blocks, packed, spot)
+}
+
+proof fn neighbors_give_order(blocks: [Block]) {
+  require every i in 1..blocks.size { blocks[i - 1].end() <= blocks[i].start }
+  claim is_in_order(blocks)
 }
 
 spec fn packed_block(
@@ -134,10 +125,7 @@ pub proof fn clearing_is_a_fit(
     }
   } by {
     first_after = other.find_where(block => block.end() > start) else other.size
-    prove other[left].end() <= start < other[right].start
-    prove left < first_after <= right
     blocks_need_room(blocks, other, left, first_after - 1)
     blocks_need_room(blocks, other, first_after, right)
-    prove fits(blocks, left, right, first_after, start, width)
   }
 }

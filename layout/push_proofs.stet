@@ -8,7 +8,7 @@ import ./rules {
 import ./search {
   Push, blocks_need_room, is_blocked, is_push, is_searchable, must_move, offers_no_better,
 }
-import ./turn_proofs { moves_work_in_turn, neighbors_give_order }
+import ./turn_proofs { moves_work_in_turn }
 
 // `after` is what a push makes of `before`.
 spec fn is_outcome(before: [Block], after: [Block], spot: Span, push: Push) -> Bool {
@@ -26,7 +26,6 @@ pub proof fn push_makes_room(before: [Block], spot: Span, push: Push, listed: [M
 
   after = after_moves(before, listed)
   moves_work_in_turn(before, spot, push, listed)
-  neighbors_give_order(after)
   prove after[push.split - 1].end() <= spot.start and spot.end() <= after[push.split].start
   push_clears_the_spot(before, after, spot, push)
   push_makes_its_moves(before, after, spot, push, listed)

@@ -15,16 +15,11 @@ pub proof fn moves_work_in_turn(before: [Block], spot: Span, push: Push, listed:
     any block in after_moves(before, listed[..turn]) { is_named_by(block, move) }
   } by {
     turns_are_taken(before, spot, push, listed, turn)
-    prove is_named_by(after_moves(before, listed[..turn])[mover(push, turn)], move)
   }
 
   prove every turn in 0..listed.size { is_in_order(after_moves(before, listed[..turn + 1])) } by {
-    turns_are_taken(before, spot, push, listed, turn + 1)
     stays_in_order(before, after_moves(before, listed[..turn + 1]), spot, push, turn + 1)
   }
-
-  turns_are_taken(before, spot, push, listed, listed.size)
-  prove listed[..listed.size] == listed
 }
 
 // The block at an index has had its turn, once this many have been taken.
@@ -56,22 +51,17 @@ proof fn turns_are_taken(before: [Block], spot: Span, push: Push, listed: [Move]
   if turns > 0 {
     turns_are_taken(before, spot, push, listed, turns - 1)
     now = after_moves(before, listed[..turns - 1])
-    stays_in_order(before, now, spot, push, turns - 1)
-    index = mover(push, turns - 1)
-    prove now[index] == before[index]
-    prove every i in 0..now.size { is_named_by(now[i], listed[turns - 1]) == (i == index) }
-    prove listed[..turns][..turns - 1] == listed[..turns - 1]
+
+    // Nothing overlaps so far, so the move can't name an item that an earlier one brought there.
+    prove every i in 0..now.size {
+      is_named_by(now[i], listed[turns - 1]) == (i == mover(push, turns - 1))
+    } by {
+      stays_in_order(before, now, spot, push, turns - 1)
+    }
   }
 }
 
 proof fn stays_in_order(before: [Block], now: [Block], spot: Span, push: Push, turns: Int) {
   require is_layout(before), is_push(before, spot, push), is_partway(before, now, spot, push, turns)
   claim is_in_order(now)
-
-  neighbors_give_order(now)
-}
-
-pub proof fn neighbors_give_order(blocks: [Block]) {
-  require every i in 1..blocks.size { blocks[i - 1].end() <= blocks[i].start }
-  claim is_in_order(blocks)
 }
