@@ -16,7 +16,11 @@
 3. My item lands on exactly the slots that I chose, and its neighbors go no further than they must.
 4. No other push would have moved fewer items, and a tie goes the way that I asked.
 5. I'm told that there's no room only if no push could make it. A refusal changes nothing.
-6. Applying a preview makes exactly the moves that I was shown, or else changes nothing.
+6. Applying a preview makes exactly the moves that I was shown, or else changes nothing. A fresh
+   preview is always accepted.
+7. I can make the moves one at a time, in the order shown, and no item lands on another.
+8. A wall stands where I put it, and building it disturbs nothing.
+9. The nearest fit is a spot where I can place my item, between the same walls, and none is nearer.
 
 ## Other rules
 - Adding a wall of width 0 at an end of the row, or where there's one already, succeeds and adds

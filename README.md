@@ -49,7 +49,7 @@ Slots are numbered from 0. `width` is 1 and `prefer` is `:right` if you leave th
 | `preview(at, width, prefer)` | Returns a `Plan`, whose `moves` would clear those slots. |
 | `apply(plan, value)` | Makes the plan's moves, and puts the item on its spot. |
 | `place(value, at, width, prefer)` | Does both, and returns the moves. |
-| `nearest_fit(at, width, prefer)` | Returns the nearest start where the item can be placed, between the same walls. |
+| `nearest_fit(at, width, prefer)` | Returns the nearest start where the item can be placed, between the same walls as slot `at`. A tie goes the way that you `prefer`. |
 | `get(slot)` | Returns the item on a slot, which you can change in place. |
 | `remove(slot)` | Takes out the item on a slot, and leaves a gap. |
 | `slot(slot)` | Says whether a slot is `:vacant`, or part of an `:item(span)` or a `:wall(span)`. |
@@ -62,7 +62,7 @@ way that you `prefer`, `:left` or `:right`. A wide item counts as one, and dista
 real shelf or a device, and no item ever lands on another.
 
 **A call that's refused** changes nothing, and fails with the first `Refusal` here that applies.
-`apply` only ever gives the last.
+`apply` only ever gives the last, and `nearest_fit` needs only slot `at` to be in the row and off a wall.
 
 | Refusal | Why |
 |-|-|
@@ -80,21 +80,46 @@ push of a million items takes about 0.1 s.
 ## What's proved
 
 - Items and walls never overlap, or stick out of the row.
-- `place` and `apply` put the item on exactly the chosen slots. The other items keep their values,
-  widths and order, none crosses a wall, and no wall moves.
-- They make just the moves that are listed, and a pushed item goes no further than it has to.
-- If there's any legal way to clear the slots, `preview` and `place` succeed. No other way moves fewer
-  items, or as few with more of them in the preferred direction.
-- A call that's refused changes nothing.
-- `remove` returns what `get` would have, and takes out only that item.
-- No index is out of range, and no sum overflows.
+- A preview's plan is for the slots that you asked for, and its moves clear them. No item is moved
+  twice, or further than it has to go.
+- If you make those moves one at a time in the order given, each finds its item where it says, and no
+  item lands on or passes another item or a wall.
+- `preview` and `place` succeed exactly when there's a legal way to clear the slots. No other way moves
+  fewer items, or as few with more of them in the preferred direction.
+- `apply` accepts a plan exactly when a preview would give that plan now, so it accepts a fresh one.
+- `place` and `apply` make just the moves that are listed, and put the item on exactly the chosen slots.
+  The other items keep their values, widths and order, none crosses a wall, and no wall moves.
+- `add_wall` builds exactly where it was asked to, unless that wall of width 0 is there already. The
+  items, their values and the other walls stay as they were.
+- `place` accepts the start that `nearest_fit` gives, which is between the same walls as your slot. No
+  start there that works is nearer, and a tie goes the way that you prefer. From a slot in the row that
+  isn't a wall, and for a width of at least 1, it's refused exactly when those walls have too few
+  vacancies between them.
+- A call that's refused changes nothing, and gives the first refusal in the table that applies, or
+  `:stale_plan` if it's `apply`.
+- A new row is empty. `get` and `slot` say what's on a slot, and `items` and `walls` list each item or
+  wall once, from left to right.
+- Assigning through `get` changes only that item's value. `remove` returns what `get` would have, and
+  takes out only that item.
+- No index is out of range, no sum overflows, and the search for a push always ends. The explicit
+  panics, which are in `get` and `nearest_fit`, are never reached.
 
-The claims are in slots.stet, and their terms are defined in layout/rules.stet. The proofs are checked
-for rows of Int, but the code that finds and makes a push never sees an item's value.
+The claims are in slots.stet, and those about several calls are in proved.stet. Their terms are defined
+in layout/rules.stet and at the end of slots.stet.
+
+**Where the proofs stop.** Each is checked for rows of Int, of Text or of both, though the code that
+finds and makes a push never sees an item's value. They assume the standard library's claims, and that
+memory doesn't run out. The claims use the code's own `end()`, which is `start + width`.
 
 ## What's only tested
 
-The answers of `nearest_fit`, `slot`, `items` and `walls`, where `add_wall` builds, the order of the
-moves, which refusal you get, that a plan outlives an unrelated change, and edits through `get`. The
-tests include a model that tries every arrangement. It's compared with every placement in every row of
-up to 5 slots with walls up to 2 wide, and of up to 8 slots with no walls.
+- The defaults for `width` and `prefer`, and the refusals' messages.
+- That a plan outlives an unrelated change.
+- That the moves to the left come before those to the right.
+- That a push or a fit among 100,000 items finishes within a test's time limit. Nothing checks the rest
+  of what's said under Speed.
+
+The tests also have a model that tries every arrangement, and shares no code with the package or its
+claims. Answers and refusals are compared with it for every placement and new wall in every row of up
+to 5 slots with walls up to 2 wide, and for every placement in up to 8 slots with no walls.
+`nearest_fit` is compared on such rows of 5 slots and of 7.
