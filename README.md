@@ -101,8 +101,8 @@ push of a million items takes about 0.1 s.
   wall once, from left to right.
 - Assigning through `get` changes only that item's value. `remove` returns what `get` would have, and
   takes out only that item.
-- No index is out of range, no sum overflows, and the search for a push always ends. The explicit
-  panics, which are in `get` and `nearest_fit`, are never reached.
+- The search for a push always ends, and no call panics, unless you pass `new` a size that's negative
+  or over 2^56.
 
 The claims are in slots.stet, and those about several calls are in proved.stet. Their terms are defined
 in layout/rules.stet and at the end of slots.stet.
@@ -111,8 +111,15 @@ in layout/rules.stet and at the end of slots.stet.
 finds and makes a push never sees an item's value. They assume the standard library's claims, and that
 memory doesn't run out. The claims use the code's own `end()`, which is `start + width`.
 
+`stet add` reports unproved guards in this package. The claims rule them out, but a program's release
+only proves the claims that it needs. To have it do so for your own type of item, write
+`claim never panics` in your function that makes the calls. The stricter `must not panic` rejects
+most of the calls even so.
+
 ## What's only tested
 
+- That a program in another project can be released, with the example above or with every call on six
+  kinds of item.
 - The defaults for `width` and `prefer`, and the refusals' messages.
 - That a plan outlives an unrelated change.
 - That the moves to the left come before those to the right.

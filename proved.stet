@@ -1,5 +1,10 @@
 // Laws about several calls, which are made as a user would make them. This file is only here for
 // its proofs.
+
+// This covers the whole package. In slots.stet, each importer's release would have to meet it too,
+// and would be rejected, since our guards need claims that it doesn't prove.
+must only panic explicitly
+
 import ./slots { Direction, Refusal, Row }
 
 // A plan that has just been previewed is accepted, and the item is then found on each of its slots.

@@ -3,8 +3,6 @@
 
 pub module
 
-must only panic explicitly
-
 import ./layout/fit { nearest_start }
 import ./layout/geometry { Block, covering, has_wall, in_the_way, is_layout, overlaps }
 import ./layout/moves { list_moves, push_and_insert }
@@ -65,6 +63,7 @@ pub type Row<T: Owned> {
 
 // Makes a row of vacant slots.
 pub fn Row.new(size: Size) -> Row<T> {
+  claim never panics
   claim result.size == size and result.items().is_empty() and result.walls().is_empty()
 
   left_end = Block { start: 0, width: 0, is_wall: true }
@@ -73,6 +72,7 @@ pub fn Row.new(size: Size) -> Row<T> {
 
 // Builds a wall on vacant slots. A wall of width 0 fills none, and stands just before slot `at`.
 pub fn Row.add_wall(edit self, at: Int, width: Int = 1) fails Refusal {
+  claim never panics
   claim if fails { identical(self, old self) }
   claim if succeeds { @is_after_walling(old self, Span { start: at, width }) }
   claim if (old self).objection(at, width, 0) is some(refusal) {
@@ -96,6 +96,8 @@ pub fn Row.add_wall(edit self, at: Int, width: Int = 1) fails Refusal {
 // Works out how to clear the `width` slots that start with `at`, by moving the fewest items.
 pub fn Row.preview(self, at: Int, width: Int = 1, prefer: Direction = :right) -> Plan
     fails Refusal {
+  claim never panics
+
   // The plan is for what was asked, and its moves make room there.
   claim if succeeds {
     result.spot.start == at
@@ -128,6 +130,8 @@ pub fn Row.preview(self, at: Int, width: Int = 1, prefer: Direction = :right) ->
 // Makes a plan's moves, and puts an item on its spot. It fails with :stale_plan unless a preview
 // would give the same plan now.
 pub fn Row.apply(edit self, plan: Plan, take value: T) fails Refusal {
+  claim never panics
+
   // A plan is accepted exactly when a preview would give it now.
   claim if (old self).preview(plan.spot.start, plan.spot.width, plan.prefer) returns fresh {
     succeeds == (plan == fresh)
@@ -157,6 +161,7 @@ pub fn Row.place(
   width: Int = 1,
   prefer: Direction = :right,
 ) -> ignorable List<Move> fails Refusal {
+  claim never panics
   claim if fails { identical(self, old self) }
   claim if succeeds {
     @is_after_placing(old self, old value, Span { start: at, width }, result)
@@ -213,6 +218,7 @@ pub fn Row.nearest_fit(self, at: Int, width: Int = 1, prefer: Direction = :right
 
 // Takes out the item that fills a slot, if one does. Its slots become vacant, and nothing moves.
 pub fn Row.remove(edit self, slot: Int) -> T? {
+  claim never panics
   claim identical(result, (old self).get(slot))
   claim if result is none { identical(self, old self) }
   claim if result is not none {
@@ -245,6 +251,7 @@ pub proof fn get_finds_the_value(row: Row<Int>, slot: Int) {
 
 // Says what a slot is used for, or returns none if the row has no such slot.
 pub fn Row.slot(self, slot: Int) -> Slot? {
+  claim never panics
   claim (result is none) == (slot < 0 or slot >= @size)
   claim if 0 <= slot < @size and is_vacant(@blocks, slot) { result == :vacant }
   claim every block in @blocks {
@@ -261,6 +268,7 @@ pub fn Row.slot(self, slot: Int) -> Slot? {
 
 // Lists where the items are, from left to right.
 pub fn Row.items(self) -> List<Span> {
+  claim never panics
   claim lists_each(@blocks, result, is_wall: false)
 
   @blocks.filter(block => not block.is_wall).map(block => block.span())
@@ -268,6 +276,7 @@ pub fn Row.items(self) -> List<Span> {
 
 // Lists the walls from left to right.
 pub fn Row.walls(self) -> List<Span> {
+  claim never panics
   claim lists_each(@blocks[1..@blocks.size - 1], result, is_wall: true)
 
   @blocks[1..@blocks.size - 1].filter(block => block.is_wall).map(block => block.span())
