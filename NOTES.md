@@ -6,9 +6,18 @@
   `.AA.`, nothing clears the middle two. The spec says "at chosen positions", so this is refused like
   any other lack of room. A caller who would rather land nearby asks `nearest_fit` where.
 - **Who states the preference for ties?** Here the caller does, as left or right, and it's right if
-  they don't say. How far the items travel doesn't settle a tie.
+  they don't say. How far the items travel doesn't settle a tie. In `.AAA...`, a new item on slot 3
+  sends A three slots right, though one slot left would do. The spec's "nearest usable gap" could mean
+  that the shorter push should win first.
 - **Does a wall fill slots, or stand between two?** Here it can do either: a wall of width 0 stands
   between two slots, as a page break does.
+- **Should a plan go stale when an item that it moves is replaced?** Here a plan names positions and
+  not items, so it still applies if the new item is as wide. Someone who agreed to "Piano: 0 -> 1" can
+  then see Bass move. To refuse that, each item would need an id, and a plan would have to carry them.
+- **Should a refused call hand its item back?** Here `place` and `apply` drop it, which loses an item
+  that can't be copied. Handing it back would make `Refusal` depend on the type of item.
+- **Should there be a call that moves an item?** The spec has none. A drag is `remove` and then `place`,
+  and if that's refused, the item is out of the row until the caller puts it back.
 
 ## Rules that must always hold
 1. Nothing overlaps, and nothing sticks out of the row.
@@ -25,5 +34,3 @@
 ## Other rules
 - Adding a wall of width 0 at an end of the row, or where there's one already, succeeds and adds
   nothing.
-- A plan names positions and not items. It still applies if an item that it moves has been swapped
-  for another of the same width.

@@ -61,8 +61,13 @@ way that you `prefer`, `:left` or `:right`. A wide item counts as one, and dista
 **Moves** each have a `from`, a `to` and a `width`. Make them one at a time in the order given, on a
 real shelf or a device, and no item ever lands on another.
 
-**A call that's refused** changes nothing, and fails with the first `Refusal` here that applies.
-`apply` only ever gives the last, and `nearest_fit` needs only slot `at` to be in the row and off a wall.
+**A plan** names positions and not items. If you replace an item with another of the same width, an
+earlier plan still applies, and moves the new one.
+
+**A call that's refused** leaves the row as it was, and fails with the first `Refusal` here that
+applies. `apply` only ever gives the last, and `nearest_fit` needs only slot `at` to be in the row and
+off a wall. `place` and `apply` don't hand back an item that they refuse. So if yours can't be copied,
+`preview` first, and `apply` before the row changes.
 
 | Refusal | Why |
 |-|-|
@@ -75,7 +80,8 @@ real shelf or a device, and no item ever lands on another.
 
 **Speed.** Memory depends on the number of items and walls, and not on the row's size. `get` and
 `slot` are binary searches, and the other calls take at most linear time. Previewing or applying a
-push of a million items takes about 0.1 s.
+push of a million items takes about 0.1 s. Adding or removing an item takes time for each one to its
+right, so fill a long row from the left: 100,000 items take 0.03 s that way, and 10 s from the right.
 
 ## What's proved
 
@@ -95,8 +101,8 @@ push of a million items takes about 0.1 s.
   start there that works is nearer, and a tie goes the way that you prefer. From a slot in the row that
   isn't a wall, and for a width of at least 1, it's refused exactly when those walls have too few
   vacancies between them.
-- A call that's refused changes nothing, and gives the first refusal in the table that applies, or
-  `:stale_plan` if it's `apply`.
+- A call that's refused leaves the row as it was, and gives the first refusal in the table that applies,
+  or `:stale_plan` if it's `apply`.
 - A new row is empty. `get` and `slot` say what's on a slot, and `items` and `walls` list each item or
   wall once, from left to right.
 - Assigning through `get` changes only that item's value. `remove` returns what `get` would have, and
@@ -121,7 +127,7 @@ most of the calls even so.
 - That a program in another project can be released, with the example above or with every call on six
   kinds of item.
 - The defaults for `width` and `prefer`, and the refusals' messages.
-- That a plan outlives an unrelated change.
+- That a plan outlives an unrelated change, or a change of item.
 - That the moves to the left come before those to the right.
 - That a push or a fit among 100,000 items finishes within a test's time limit. Nothing checks the rest
   of what's said under Speed.

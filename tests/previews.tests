@@ -52,6 +52,15 @@ test "a plan outlives a change that doesn't affect it" {
   expect picture_of(row) == "Xab.c"
 }
 
+test "a plan moves whichever item is now where it says, if that's as wide" {
+  var row = row_of("a...")
+  plan = row.preview(0)
+  _ = row.remove(0)
+  row.place('b', 0)
+  row.apply(plan, 'X')
+  expect picture_of(row) == "Xb.."
+}
+
 test "a plan that has been altered is refused" {
   var row = row_of("a...")
   plan = row.preview(0)
