@@ -1,36 +1,39 @@
 # Notes
 
 ## Open questions
-- **May a new item land beside the slot that was chosen?** There can be enough vacancies between two
-  walls, and still no push that clears the chosen slots, because a wide item can't be split. In
-  `.AA.`, nothing clears the middle two. The spec says "at chosen positions", so this is refused like
-  any other lack of room. A caller who would rather land nearby asks `nearest_fit` where.
-- **Who states the preference for ties?** Here the caller does, as left or right, and it's right if
-  they don't say. How far the items travel doesn't settle a tie. In `.AAA...`, a new item on slot 3
-  sends A three slots right, though one slot left would do. The spec's "nearest usable gap" could mean
-  that the shorter push should win first.
-- **Does a wall fill slots, or stand between two?** Here it can do either: a wall of width 0 stands
-  between two slots, as a page break does.
-- **Should a plan go stale when an item that it moves is replaced?** Here a plan names positions and
-  not items, so it still applies if the new item is as wide. Someone who agreed to "Piano: 0 -> 1" can
-  then see Bass move. To refuse that, each item would need an id, and a plan would have to carry them.
-- **Should a refused call hand its item back?** Here `place` and `apply` drop it, which loses an item
-  that can't be copied. Handing it back would make `Refusal` depend on the type of item.
-- **Should there be a call that moves an item?** The spec has none. A drag is `remove` and then `place`,
-  and if that's refused, the item is out of the row until the caller puts it back.
+- **Which way does a tie go in a drag's nearest fit, if no preference is stated?** Here it goes right,
+  since the ticket calls it "today's nearest fit". In `aaBB`, the nearest fit for dragging slot 0 to 1
+  is 2. If "a tie goes back toward where it came from" covers the fit as well as the push, it would be 0.
 
 ## Rules that must always hold
 1. Nothing overlaps, and nothing sticks out of the row.
 2. A push never loses, resizes or reorders my items, takes one across a wall, or moves a wall.
-3. My item lands on exactly the slots that I chose, and its neighbors go no further than they must.
-4. No other push would have moved fewer items, and a tie goes the way that I asked.
-5. I'm told that there's no room only if no push could make it. A refusal changes nothing.
-6. Applying a preview makes exactly the moves that I was shown, or else changes nothing. A fresh
-   preview is always accepted.
-7. I can make the moves one at a time, in the order shown, and no item lands on another.
+3. An item that I place or drag lands on exactly the slots that I chose, or is refused, even if it would
+   fit nearby. Its neighbors go no further than they must, and none moves just to close a gap.
+4. No other legal way to place, drag or resize would have moved fewer other items, and a tie goes the
+   way that I asked. Distance doesn't settle the tie of a placement or a drag.
+5. I'm told that there's no room only if there's no legal way. A refusal changes nothing.
+6. Applying a preview does exactly what I was shown, or else changes nothing. It's accepted exactly when
+   the same request would give the same plan now, including a dragged or resized item's old slots.
+7. I can make the moves one at a time, in the order shown, and no item lands on another. For a drag or
+   a resize, I lift the item first and put it down last.
 8. A wall stands where I put it, and building it disturbs nothing.
 9. The nearest fit is a spot where I can place my item, between the same walls, and none is nearer.
+10. A drag or a resize never loses, duplicates or swaps my items' values.
+11. Only a dragged item ever passes another item or a wall.
+12. A drag keeps its item's width. Its push, its refusal and its nearest fit are those of placing the item
+    in the row without it.
+13. A growing item keeps all of its old slots, and every neighbor stays on its own side. Of the ways that
+    tie under rule 4, the others travel the fewest slots in total, and then the item reaches furthest
+    the preferred way. There's no room exactly when its walls have fewer vacancies than it would gain.
+14. A shrinking item gives up slots on the preferred side, and nothing else moves.
 
 ## Other rules
-- Adding a wall of width 0 at an end of the row, or where there's one already, succeeds and adds
-  nothing.
+- A wall may have width 0. Adding one at an end of the row, or where there's one already, succeeds and
+  adds nothing.
+- Every plan names positions and not items, so it still applies if an item is replaced by one as wide.
+- A refused placement doesn't hand its item back.
+- A drag or a resize names its item by any slot that it fills, and never copies it. Any other slot is
+  refused with "there's no item on that slot", before every other refusal.
+- Asking for the start or the width that an item already has succeeds, and changes nothing.
+- With no preference stated, a tie between pushes goes left for a drag to the right, and otherwise right.
