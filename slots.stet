@@ -3,6 +3,8 @@
 
 pub module
 
+part rearrange
+
 import ./layout/fit { nearest_start }
 import ./layout/geometry { Block, covering, has_wall, in_the_way, is_layout, overlaps }
 import ./layout/moves { list_moves, push_and_insert }
@@ -32,7 +34,7 @@ pub type Move = geometry.Move
 pub data Plan { spot: Span, prefer: Direction, moves: List<Move> }
 
 // Why a call was refused. A call that's refused changes nothing.
-pub type Refusal = too_narrow | outside_row | on_wall | on_item | no_room | stale_plan
+pub type Refusal = too_narrow | outside_row | on_wall | on_item | no_room | stale_plan | no_item
 
 pub Refusal is Shown {
   fn text(self) -> Text {
@@ -43,6 +45,7 @@ pub Refusal is Shown {
       :on_item => "an item is in the way"
       :no_room => "no push can clear those slots"
       :stale_plan => "the row has changed since the preview"
+      :no_item => "there's no item on that slot"
     }
   }
 }
@@ -120,7 +123,7 @@ pub fn Row.preview(self, at: Int, width: Int = 1, prefer: Direction = :right) ->
   claim if fails given { given == (@objection(at, width, 1) else :no_room) }
 
   spot = @spot(at, width, least_width: 1)
-  push = @find_push(spot, prefer)
+  push = find_push(@blocks, spot, prefer)
   plan = Plan { spot, prefer, moves: list_moves(@blocks, spot, push) }
   proof push_proofs.push_makes_room(@blocks, spot, push, plan.moves)
   proof push_proofs.moves_are_counted(@blocks, spot, push, plan.moves, prefer)
@@ -143,7 +146,7 @@ pub fn Row.apply(edit self, plan: Plan, take value: T) fails Refusal {
     @is_after_placing(old self, old value, plan.spot, plan.moves)
   }
 
-  push = @find_push(plan.spot, plan.prefer) catch _ { fail :stale_plan }
+  push = find_push(@blocks, plan.spot, plan.prefer) catch _ { fail :stale_plan }
   if list_moves(@blocks, plan.spot, push) != plan.moves { fail :stale_plan }
 
   push_and_insert(edit @blocks, plan.spot, push)
@@ -289,27 +292,28 @@ fn Row.spot(self, at: Int, width: Int, least_width: Size) -> Span fails Refusal 
   Span { start: at, width }
 }
 
-fn Row.find_push(self, spot: Span, prefer: Direction) -> Push fails Refusal {
-  claim if succeeds { spot.width > 0 and search.is_push(@blocks, spot, result) }
-  claim if spot.width >= 1 and spot.end() <= @size {
+fn find_push(blocks: [Block], spot: Span, prefer: Direction) -> Push fails Refusal {
+  proved require is_layout(blocks) and blocks[0].end() == 0
+  claim if succeeds { spot.width > 0 and search.is_push(blocks, spot, result) }
+  claim if spot.width >= 1 and spot.end() <= blocks[blocks.size - 1].start {
     every other: List<Block> {
-      if is_clearing(@blocks, other, spot) {
-        succeeds and push_proofs.is_as_good(@blocks, other, result, prefer)
+      if is_clearing(blocks, other, spot) {
+        succeeds and push_proofs.is_as_good(blocks, other, result, prefer)
       }
     }
   }
 
   if spot.width < 1 { fail :too_narrow }
-  if spot.end() > @size { fail :outside_row }
-  run = in_the_way(@blocks, spot)
-  if has_wall(@blocks, run) { fail :on_wall }
-  best = best_push(@blocks, spot, run, prefer)
+  if spot.end() > blocks[blocks.size - 1].start { fail :outside_row }
+  run = in_the_way(blocks, spot)
+  if has_wall(blocks, run) { fail :on_wall }
+  best = best_push(blocks, spot, run, prefer)
   prove every other: List<Block> {
-    if is_clearing(@blocks, other, spot) {
-      best is some(push) and push_proofs.is_as_good(@blocks, other, push, prefer)
+    if is_clearing(blocks, other, spot) {
+      best is some(push) and push_proofs.is_as_good(blocks, other, push, prefer)
     }
   } by {
-    push_proofs.nothing_is_better(@blocks, other, spot, run, best, prefer)
+    push_proofs.nothing_is_better(blocks, other, spot, run, best, prefer)
   }
 
   best else fail :no_room

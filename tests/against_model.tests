@@ -1,4 +1,4 @@
-import slots { Direction, Move, Refusal, Row }
+import slots { ChangePlan, Direction, Move, Refusal, Row }
 import ./model { Model, Piece, all_models }
 
 fn row_of(model: Model) -> Row<Char> {
@@ -53,6 +53,30 @@ fn place_in_both(edit row: Row<Char>, edit model: Model, item: Piece, prefer: Di
   row.apply(plan, item.name)
   for move in plan.moves { make_move(edit model, move) }
   model.add(item)
+  expect model == next and model_of(row) == model
+}
+
+// Lifts the item, makes the moves one at a time, and puts it down.
+fn follow_plan(edit model: Model, slot: Int, plan: ChangePlan) {
+  (item, rest) = model.lift(slot)
+  expect plan.old_slots.start == item.start and plan.old_slots.width == item.width
+
+  model = rest
+  for move in plan.moves { make_move(edit model, move) }
+  model.add(Piece { ..item, start: plan.new_slots.start, width: plan.new_slots.width })
+}
+
+fn drag_in_both(edit row: Row<Char>, edit model: Model, slot: Int, to: Int, prefer: Direction?) {
+  next = model.dragged(slot, to, prefer) catch refusal {
+    expect row.preview_drag(slot, to, prefer) fails given and given == refusal
+    expect row.drag(slot, to, prefer) fails given and given == refusal
+    expect model_of(row) == model
+    return
+  }
+
+  plan = row.preview_drag(slot, to, prefer)
+  expect row.drag(slot, to, prefer) == plan
+  follow_plan(edit model, slot, plan)
   expect model == next and model_of(row) == model
 }
 
@@ -116,9 +140,27 @@ test "the nearest fit from every slot of every small row" {
   }
 }
 
+test "every drag in every small row" {
+  prefer = each<Direction?>(none, :left, :right)
+  for original in all_models(5, [0, 1, 2]) + all_models(7, []) {
+    original_row = row_of(original)
+    for slot in -1..=original.size {
+      for to in -1..=original.size {
+        var row = copy original_row, model = copy original
+        drag_in_both(edit row, edit model, slot, to, prefer)
+      }
+    }
+  }
+}
+
 type Position = Int where -1 <= it <= 12
 type Width = Int where 0 <= it <= 4
-type Step = place(Position, Width, Direction) | remove(Position) | add_wall(Position, Width)
+
+type Step =
+  | place(Position, Width, Direction)
+  | remove(Position)
+  | add_wall(Position, Width)
+  | drag(Position, Position, Direction?)
 
 test "any series of calls agrees with the model" (steps: List<Step>) {
   var row = Row<Char>.new(12), model = Model { size: 12 }
@@ -133,6 +175,7 @@ test "any series of calls agrees with the model" (steps: List<Step>) {
         expect row.remove(slot) == index.map(found => model.pieces.remove(found).name)
       }
       :add_wall(start, width) => add_wall_to_both(edit row, edit model, start, width)
+      :drag(slot, to, prefer) => drag_in_both(edit row, edit model, slot, to, prefer)
     }
 
     expect model_of(row) == model

@@ -63,6 +63,7 @@ test "each refusal has its own message" {
     "on_item: an item is in the way",
     "no_room: no push can clear those slots",
     "stale_plan: the row has changed since the preview",
+    "no_item: there's no item on that slot",
   ]
 }
 

@@ -85,6 +85,19 @@ pub fn Model.nearest_fit(self, slot: Int, width: Int, prefer: Direction) -> Int 
     else fail :no_room
 }
 
+// The item on a slot, and the row without it.
+pub fn Model.lift(self, slot: Int) -> (Piece, Model) fails Refusal {
+  item =
+    @pieces.first_where(piece => piece.name != '#' and piece.overlaps(slot, 1)) else fail :no_item
+  (item, Model { size: @size, pieces: @pieces.filter(piece => piece != item) })
+}
+
+pub fn Model.dragged(self, slot: Int, to: Int, prefer: Direction?) -> Model fails Refusal {
+  (item, rest) = @lift(slot)
+  back: Direction = if to > item.start { :left } else { :right }
+  rest.placed(Piece { ..item, start: to }, prefer else back)
+}
+
 // Every row of a size, whose walls have the given widths.
 pub fn all_models(size: Int, wall_widths: [Int]) -> List<Model> {
   var found: List<Model> = [Model { size }], done = 0

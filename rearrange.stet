@@ -1,0 +1,62 @@
+// Changes the slots of an item that's already in the row. The item is lifted out, the others are
+// pushed as they would be for a new one, and it's put down again.
+
+part of slots
+
+// What it takes to give an item new slots. If it's lifted out, the other items' moves are made one
+// at a time in this order, and it's then put down, nothing ever lands on anything.
+pub data ChangePlan { old_slots: Span, new_slots: Span, prefer: Direction, moves: List<Move> }
+
+// Works out how to make the item that fills `slot` start at `to`, which may be beyond other items
+// and walls. With no preference, a tie sends the others back toward where it came from.
+pub fn Row.preview_drag(self, slot: Int, to: Int, prefer: Direction? = none) -> ChangePlan
+    fails Refusal {
+  index = @item_on(slot) else fail :no_item
+  old_slots = @blocks[index].span()
+  others = lifted(@blocks, index)
+  back: Direction = if to > old_slots.start { :left } else { :right }
+  way = prefer else back
+
+  new_slots = @spot(to, old_slots.width, least_width: 1)
+  push = find_push(others, new_slots, way)
+  ChangePlan { old_slots, new_slots, prefer: way, moves: list_moves(others, new_slots, push) }
+}
+
+// Carries out a plan. It fails with :stale_plan unless a preview would give the same plan now.
+pub fn Row.apply_change(edit self, plan: ChangePlan) fails Refusal {
+  index = @item_on(plan.old_slots.start) else fail :stale_plan
+  if @blocks[index].span() != plan.old_slots { fail :stale_plan }
+  if plan.new_slots.width != plan.old_slots.width { fail :stale_plan }
+
+  var blocks = lifted(@blocks, index)
+  push = find_push(blocks, plan.new_slots, plan.prefer) catch _ { fail :stale_plan }
+  if list_moves(blocks, plan.new_slots, push) != plan.moves { fail :stale_plan }
+
+  push_and_insert(edit blocks, plan.new_slots, push)
+  @blocks = blocks
+  value = @values.remove(index)
+  @values.insert(push.split, value)
+}
+
+// Previews a drag and applies it in one call, and returns the plan that it carried out.
+pub fn Row.drag(edit self, slot: Int, to: Int, prefer: Direction? = none) -> ignorable ChangePlan
+    fails Refusal {
+  plan = @preview_drag(slot, to, prefer)
+  @apply_change(plan)
+  plan
+}
+
+// Finds the index of the block that fills a slot, if that's an item.
+fn Row.item_on(self, slot: Int) -> Size? {
+  index = try covering(@blocks, slot)
+  if @blocks[index].is_wall { none } else { index }
+}
+
+// The blocks that are left when one is lifted out.
+fn lifted(blocks: [Block], index: Size) -> List<Block> {
+  require index < blocks.size
+
+  var others = copy blocks
+  others.remove(index)
+  others
+}
