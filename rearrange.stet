@@ -46,6 +46,16 @@ pub fn Row.drag(edit self, slot: Int, to: Int, prefer: Direction? = none) -> ign
   plan
 }
 
+// Returns what `nearest_fit` would from slot `to`, for the item that fills `slot`, in the row
+// without it.
+pub fn Row.nearest_drag_fit(self, slot: Int, to: Int, prefer: Direction = :right) -> Size
+    fails Refusal {
+  index = @item_on(slot) else fail :no_item
+  target = @slot(to) else fail :outside_row
+  if target is :wall(_) { fail :on_wall }
+  nearest_start(lifted(@blocks, index), to, @blocks[index].width, prefer) else fail :no_room
+}
+
 // Finds the index of the block that fills a slot, if that's an item.
 fn Row.item_on(self, slot: Int) -> Size? {
   index = try covering(@blocks, slot)

@@ -153,6 +153,23 @@ test "every drag in every small row" {
   }
 }
 
+test "the nearest fit of every drag in every small row" {
+  prefer = each(Direction.all)
+  for model in all_models(5, [0, 1, 2]) + all_models(7, []) {
+    row = row_of(model)
+    for slot in -1..=model.size {
+      for to in -1..=model.size {
+        expected = model.nearest_drag_fit(slot, to, prefer) catch refusal {
+          expect row.nearest_drag_fit(slot, to, prefer) fails given and given == refusal
+          continue
+        }
+
+        expect row.nearest_drag_fit(slot, to, prefer) == expected
+      }
+    }
+  }
+}
+
 type Position = Int where -1 <= it <= 12
 type Width = Int where 0 <= it <= 4
 

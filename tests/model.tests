@@ -98,6 +98,11 @@ pub fn Model.dragged(self, slot: Int, to: Int, prefer: Direction?) -> Model fail
   rest.placed(Piece { ..item, start: to }, prefer else back)
 }
 
+pub fn Model.nearest_drag_fit(self, slot: Int, to: Int, prefer: Direction) -> Int fails Refusal {
+  (item, rest) = @lift(slot)
+  rest.nearest_fit(to, item.width, prefer)
+}
+
 // Every row of a size, whose walls have the given widths.
 pub fn all_models(size: Int, wall_widths: [Int]) -> List<Model> {
   var found: List<Model> = [Model { size }], done = 0

@@ -30,6 +30,24 @@ test "it says why there's no fit" {
   expect row.nearest_fit(1, each(0, Int.min_value())) fails :too_narrow
 }
 
+test "a drag's fit can use the slots that its item leaves" {
+  expect row_of("aabbb").nearest_drag_fit(0, 2) == 3
+  expect row_of("aabbb").nearest_drag_fit(1, 1) == 0
+}
+
+test "a tie in a drag's fit goes right, unless the caller says otherwise" {
+  expect row_of("aaBB").nearest_drag_fit(each(0, 2), 1) == 2
+  expect row_of("aaBB").nearest_drag_fit(each(0, 2), 1, :left) == 0
+}
+
+test "it says why a drag has no fit" {
+  row = row_of("aa.#bc.")
+  expect row.nearest_drag_fit(each(-1, 2, 3, 7), 9) fails :no_item
+  expect row.nearest_drag_fit(0, each(Int.min_value(), -1, 7, Int.max_value())) fails :outside_row
+  expect row.nearest_drag_fit(0, 3) fails :on_wall
+  expect row.nearest_drag_fit(0, 4) fails :no_room
+}
+
 // Trying each start in turn would never finish here.
 test "a fit is found among very many, very wide items" {
   count = 100_000
