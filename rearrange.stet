@@ -22,17 +22,27 @@ pub fn Row.preview_drag(self, slot: Int, to: Int, prefer: Direction? = none) -> 
   ChangePlan { old_slots, new_slots, prefer: way, moves: list_moves(others, new_slots, push) }
 }
 
+// Works out how to give the item that fills `slot` a new width. It grows whichever way moves the
+// fewest other items, or shrinks by giving up slots on the preferred side.
+pub fn Row.preview_resize(self, slot: Int, width: Int, prefer: Direction = :right) -> ChangePlan
+    fails Refusal {
+  index = @item_on(slot) else fail :no_item
+  old_slots = @blocks[index].span()
+  others = lifted(@blocks, index)
+  Landing { spot, push } = find_resize(others, old_slots, index, width, prefer)
+  ChangePlan { old_slots, new_slots: spot, prefer, moves: list_moves(others, spot, push) }
+}
+
 // Carries out a plan. It fails with :stale_plan unless a preview would give the same plan now.
 pub fn Row.apply_change(edit self, plan: ChangePlan) fails Refusal {
   index = @item_on(plan.old_slots.start) else fail :stale_plan
   if @blocks[index].span() != plan.old_slots { fail :stale_plan }
-  if plan.new_slots.width != plan.old_slots.width { fail :stale_plan }
 
   var blocks = lifted(@blocks, index)
-  push = find_push(blocks, plan.new_slots, plan.prefer) catch _ { fail :stale_plan }
-  if list_moves(blocks, plan.new_slots, push) != plan.moves { fail :stale_plan }
+  Landing { spot, push } = find_again(blocks, index, plan) catch _ { fail :stale_plan }
+  if spot != plan.new_slots or list_moves(blocks, spot, push) != plan.moves { fail :stale_plan }
 
-  push_and_insert(edit blocks, plan.new_slots, push)
+  push_and_insert(edit blocks, spot, push)
   @blocks = blocks
   value = @values.remove(index)
   @values.insert(push.split, value)
@@ -42,6 +52,18 @@ pub fn Row.apply_change(edit self, plan: ChangePlan) fails Refusal {
 pub fn Row.drag(edit self, slot: Int, to: Int, prefer: Direction? = none) -> ignorable ChangePlan
     fails Refusal {
   plan = @preview_drag(slot, to, prefer)
+  @apply_change(plan)
+  plan
+}
+
+// Previews a resize and applies it in one call, and returns the plan that it carried out.
+pub fn Row.resize(
+  edit self,
+  slot: Int,
+  width: Int,
+  prefer: Direction = :right,
+) -> ignorable ChangePlan fails Refusal {
+  plan = @preview_resize(slot, width, prefer)
   @apply_change(plan)
   plan
 }
@@ -69,4 +91,26 @@ fn lifted(blocks: [Block], index: Size) -> List<Block> {
   var others = copy blocks
   others.remove(index)
   others
+}
+
+// `item` has been lifted from among the others, at `index`.
+fn find_resize(others: [Block], item: Span, index: Size, width: Int, prefer: Direction) -> Landing
+    fails Refusal {
+  if width < 1 { fail :too_narrow }
+  if width > item.width {
+    return best_growth(others, item, index, width - item.width, prefer) else fail :no_room
+  }
+
+  start = if prefer == :left { item.end() - width } else { item.start }
+  Landing { spot: Span { start, width }, push: Push { first: index, split: index, last: index } }
+}
+
+// Repeats the request that a plan was made for. One that keeps the width is taken as a drag, since
+// a resize to the same width has the plan of a drag to the same start.
+fn find_again(others: [Block], index: Size, plan: ChangePlan) -> Landing fails Refusal {
+  if plan.new_slots.width == plan.old_slots.width {
+    Landing { spot: plan.new_slots, push: find_push(others, plan.new_slots, plan.prefer) }
+  } else {
+    find_resize(others, plan.old_slots, index, plan.new_slots.width, plan.prefer)
+  }
 }

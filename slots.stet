@@ -7,6 +7,7 @@ part rearrange
 
 import ./layout/fit { nearest_start }
 import ./layout/geometry { Block, covering, has_wall, in_the_way, is_layout, overlaps }
+import ./layout/growth { Landing, best_growth }
 import ./layout/moves { list_moves, push_and_insert }
 import ./layout/push_proofs
 import ./layout/rules {

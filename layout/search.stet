@@ -41,7 +41,7 @@ pub fn best_push(blocks: [Block], spot: Span, run: Run, prefer: Direction) -> Pu
   best
 }
 
-fn is_better(push: Push, other: Push, prefer: Direction) -> Bool {
+pub fn is_better(push: Push, other: Push, prefer: Direction) -> Bool {
   if push.count() != other.count() { return push.count() < other.count() }
   push.count_going(prefer) > other.count_going(prefer)
 }

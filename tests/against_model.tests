@@ -80,6 +80,26 @@ fn drag_in_both(edit row: Row<Char>, edit model: Model, slot: Int, to: Int, pref
   expect model == next and model_of(row) == model
 }
 
+fn resize_in_both(
+  edit row: Row<Char>,
+  edit model: Model,
+  slot: Int,
+  width: Int,
+  prefer: Direction,
+) {
+  next = model.resized(slot, width, prefer) catch refusal {
+    expect row.preview_resize(slot, width, prefer) fails given and given == refusal
+    expect row.resize(slot, width, prefer) fails given and given == refusal
+    expect model_of(row) == model
+    return
+  }
+
+  plan = row.preview_resize(slot, width, prefer)
+  expect row.resize(slot, width, prefer) == plan
+  follow_plan(edit model, slot, plan)
+  expect model == next and model_of(row) == model
+}
+
 fn add_wall_to_both(edit row: Row<Char>, edit model: Model, at: Int, width: Int) {
   expect refusal_of(() => row.add_wall(at, width)) == refusal_of(() => model.add_wall(at, width))
   expect model_of(row) == model
@@ -170,6 +190,46 @@ test "the nearest fit of every drag in every small row" {
   }
 }
 
+test "every resize in every small row" {
+  prefer = each(Direction.all)
+  for original in all_models(5, [0, 1, 2]) + all_models(8, []) {
+    original_row = row_of(original)
+    for slot in -1..=original.size {
+      for width in -1..=original.size + 1 {
+        var row = copy original_row, model = copy original
+        resize_in_both(edit row, edit model, slot, width, prefer)
+      }
+    }
+  }
+}
+
+// `ask` previews a request. The plan that it gets from each row is offered to each row.
+fn swap_plans(rows: [Row<Char>], ask: fn(Row<Char>) -> ChangePlan fails Refusal) {
+  plans = rows.map(row => some(ask(row)) catch _ { none })
+  for plan in plans.filter_map(offered => offered) {
+    for number, original in rows {
+      var row = copy original, model = model_of(original)
+      if plans[number] == plan {
+        row.apply_change(plan)
+        follow_plan(edit model, plan.old_slots.start, plan)
+      } else {
+        expect row.apply_change(plan) fails :stale_plan
+      }
+
+      expect model_of(row) == model
+    }
+  }
+}
+
+test "a plan applies to just those small rows where its request would give it" {
+  rows = all_models(4, [1]).map(row_of)
+  slot = each(0..4)
+  number = each(0..=4)
+  prefer = each<Direction?>(none, :left, :right)
+  swap_plans(rows, row => row.preview_drag(slot, number, prefer))
+  swap_plans(rows, row => row.preview_resize(slot, number, prefer else :right))
+}
+
 type Position = Int where -1 <= it <= 12
 type Width = Int where 0 <= it <= 4
 
@@ -178,6 +238,7 @@ type Step =
   | remove(Position)
   | add_wall(Position, Width)
   | drag(Position, Position, Direction?)
+  | resize(Position, Width, Direction)
 
 test "any series of calls agrees with the model" (steps: List<Step>) {
   var row = Row<Char>.new(12), model = Model { size: 12 }
@@ -193,6 +254,7 @@ test "any series of calls agrees with the model" (steps: List<Step>) {
       }
       :add_wall(start, width) => add_wall_to_both(edit row, edit model, start, width)
       :drag(slot, to, prefer) => drag_in_both(edit row, edit model, slot, to, prefer)
+      :resize(slot, width, prefer) => resize_in_both(edit row, edit model, slot, width, prefer)
     }
 
     expect model_of(row) == model

@@ -45,6 +45,28 @@ test "a drag's plan that has been altered is refused" {
   expect picture_of(row) == "ab.."
 }
 
+test "a drag's plan is stale once its item is resized" {
+  var row = row_of("a....")
+  plan = row.preview_drag(0, 3)
+  row.resize(0, 2)
+  expect row.apply_change(plan) fails :stale_plan
+  expect picture_of(row) == "aa..."
+}
+
+test "a resize's plan is stale once there's a better way, even if its own would still work" {
+  plan = row_of("..ab").preview_resize(2, 2)
+  var row = row_of("..a.")
+  expect row.apply_change(plan) fails :stale_plan
+  expect picture_of(row) == "..a."
+}
+
+test "a resize's plan is stale once the old slots differ, even if the new ones wouldn't" {
+  var row = row_of("a...")
+  plan = row.preview_resize(0, 3)
+  row.resize(0, each(2, 3, 4))
+  expect row.apply_change(plan) fails :stale_plan
+}
+
 unique type Ticket { holder: Text }
 
 test "items that can't be copied are rearranged" {
@@ -54,4 +76,8 @@ test "items that can't be copied are rearranged" {
   expect row.drag(0, 3) fails :outside_row
   row.drag(0, 1)
   expect row.get(0)?.holder == "Bo" and row.get(1)?.holder == "Ann"
+
+  expect row.resize(0, 3) fails :no_room
+  row.resize(0, 2)
+  expect row.get(1)?.holder == "Bo" and row.get(2)?.holder == "Ann"
 }

@@ -103,6 +103,29 @@ pub fn Model.nearest_drag_fit(self, slot: Int, to: Int, prefer: Direction) -> In
   rest.nearest_fit(to, item.width, prefer)
 }
 
+// To grow, it tries every arrangement of the row with the wider item in it.
+pub fn Model.resized(self, slot: Int, width: Int, prefer: Direction) -> Model fails Refusal {
+  (item, rest) = @lift(slot)
+  if width < 1 { fail :too_narrow }
+
+  given_up_on_left = if prefer == :left { max(0, item.width - width) } else { 0 }
+  changed = Piece { ..item, start: item.start + given_up_on_left, width }
+  next = Model { size: @size, pieces: @pieces.map(p => if p == item { changed } else { p }) }
+  if width <= item.width { return next }
+
+  index = @pieces.find(item) else panic("the item was lifted from these pieces")
+  legal = next.arrangements().filter(after => {
+    after[index].start <= item.start and item.start + item.width <= after[index].start + width
+  })
+
+  best = legal.min_by(after => {
+    reach = if prefer == :left { -after[index].start } else { after[index].start + width }
+    (rest.cost(after.filter(piece => piece.name != item.name), prefer), -reach)
+  })
+
+  Model { size: @size, pieces: best else fail :no_room }
+}
+
 // Every row of a size, whose walls have the given widths.
 pub fn all_models(size: Int, wall_widths: [Int]) -> List<Model> {
   var found: List<Model> = [Model { size }], done = 0
