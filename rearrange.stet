@@ -86,7 +86,8 @@ fn Row.item_on(self, slot: Int) -> Size? {
 
 // The blocks that are left when one is lifted out.
 fn lifted(blocks: [Block], index: Size) -> List<Block> {
-  require index < blocks.size
+  proved require is_layout(blocks) and index < blocks.size and not blocks[index].is_wall
+  claim result == blocks.without(index) and growth.is_lifted(result, blocks[index].span(), index)
 
   var others = copy blocks
   others.remove(index)
@@ -96,6 +97,14 @@ fn lifted(blocks: [Block], index: Size) -> List<Block> {
 // `item` has been lifted from among the others, at `index`.
 fn find_resize(others: [Block], item: Span, index: Size, width: Int, prefer: Direction) -> Landing
     fails Refusal {
+  proved require growth.is_lifted(others, item, index)
+  claim if succeeds {
+    result.spot.width == width
+      and width > 0
+      and result.push.split == index
+      and search.is_push(others, result.spot, result.push)
+  }
+
   if width < 1 { fail :too_narrow }
   if width > item.width {
     return best_growth(others, item, index, width - item.width, prefer) else fail :no_room
@@ -108,6 +117,8 @@ fn find_resize(others: [Block], item: Span, index: Size, width: Int, prefer: Dir
 // Repeats the request that a plan was made for. One that keeps the width is taken as a drag, since
 // a resize to the same width has the plan of a drag to the same start.
 fn find_again(others: [Block], index: Size, plan: ChangePlan) -> Landing fails Refusal {
+  proved require growth.is_lifted(others, plan.old_slots, index) and others[0].end() == 0
+
   if plan.new_slots.width == plan.old_slots.width {
     Landing { spot: plan.new_slots, push: find_push(others, plan.new_slots, plan.prefer) }
   } else {

@@ -113,6 +113,17 @@ pub spec fn is_no_better(
       and count_going(before, other, prefer) <= preferred)
 }
 
+pub spec fn includes(outer: Span, inner: Span) -> Bool {
+  outer.start <= inner.start and inner.end() <= outer.end()
+}
+
+// The spot lies between the block at `split` and the one before it.
+pub spec fn splits_at(blocks: [Block], spot: Span, split: Int) -> Bool {
+  0 < split < blocks.size
+    and blocks[split - 1].end() <= spot.start
+    and spot.end() <= blocks[split].start
+}
+
 // No wall is on either slot, or between them.
 pub spec fn share_walls(blocks: [Block], slot: Int, other: Int) -> Bool {
   every block in blocks {
