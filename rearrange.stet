@@ -11,6 +11,36 @@ pub data ChangePlan { old_slots: Span, new_slots: Span, prefer: Direction, moves
 // and walls. With no preference, a tie sends the others back toward where it came from.
 pub fn Row.preview_drag(self, slot: Int, to: Int, prefer: Direction? = none) -> ChangePlan
     fails Refusal {
+  claim never panics
+  claim if @item_on(slot) is none { fails :no_item }
+  claim if succeeds {
+    @can_follow(slot, result)
+      and result.new_slots.start == to
+      and result.new_slots.width == result.old_slots.width
+      and result.prefer == (prefer else if to > result.old_slots.start { :left } else { :right })
+  }
+
+  // The rest is what `preview` claims, of the row without the item.
+  claim if @item_on(slot) is some(item) {
+    succeeds == can_clear(@blocks.without(item), to, @blocks[item].width)
+  }
+
+  claim if @item_on(slot) is some(item) and @objection(to, @blocks[item].width, 1) is not none {
+    fails
+  }
+
+  claim if @item_on(slot) is some(item) and fails given {
+    given == (@objection(to, @blocks[item].width, 1) else :no_room)
+  }
+
+  claim if @item_on(slot) is some(item) and succeeds {
+    every other: List<Block> {
+      if is_clearing(@blocks.without(item), other, result.new_slots) {
+        is_no_better(@blocks.without(item), other, result.moves, result.prefer)
+      }
+    }
+  }
+
   index = @item_on(slot) else fail :no_item
   old_slots = @blocks[index].span()
   others = lifted(@blocks, index)
@@ -19,7 +49,16 @@ pub fn Row.preview_drag(self, slot: Int, to: Int, prefer: Direction? = none) -> 
 
   new_slots = @spot(to, old_slots.width, least_width: 1)
   push = find_push(others, new_slots, way)
-  ChangePlan { old_slots, new_slots, prefer: way, moves: list_moves(others, new_slots, push) }
+  plan = ChangePlan {
+    old_slots,
+    new_slots,
+    prefer: way,
+    moves: list_moves(others, new_slots, push),
+  }
+
+  proof push_proofs.push_makes_room(others, new_slots, push, plan.moves)
+  proof push_proofs.moves_are_counted(others, new_slots, push, plan.moves, way)
+  plan
 }
 
 // Works out how to give the item that fills `slot` a new width. It grows whichever way moves the
@@ -72,6 +111,34 @@ pub fn Row.resize(
 // without it.
 pub fn Row.nearest_drag_fit(self, slot: Int, to: Int, prefer: Direction = :right) -> Size
     fails Refusal {
+  claim never panics
+  claim if @item_on(slot) is none { fails :no_item }
+
+  // The rest is what `nearest_fit` claims, of the row without the item.
+  claim if @item_on(slot) is some(item) and succeeds {
+    rest = @blocks.without(item)
+    share_walls(rest, to, result) and can_clear(rest, result, @blocks[item].width)
+  }
+
+  claim if @item_on(slot) is some(item) {
+    rest = @blocks.without(item)
+    every other: Int {
+      if share_walls(rest, to, other) and can_clear(rest, other, @blocks[item].width) {
+        succeeds and is_as_near(to, result, other, prefer)
+      }
+    }
+  }
+
+  claim if @item_on(slot) is some(item) {
+    if @objection(to, 1, 1) is some(refusal) {
+      fails given and given == refusal
+    } else if vacancies_around(@blocks.without(item), to, @size) < @blocks[item].width {
+      fails :no_room
+    } else {
+      succeeds
+    }
+  }
+
   index = @item_on(slot) else fail :no_item
   target = @slot(to) else fail :outside_row
   if target is :wall(_) { fail :on_wall }
@@ -80,6 +147,11 @@ pub fn Row.nearest_drag_fit(self, slot: Int, to: Int, prefer: Direction = :right
 
 // Finds the index of the block that fills a slot, if that's an item.
 fn Row.item_on(self, slot: Int) -> Size? {
+  claim if result is some(found) { found < @blocks.size }
+  claim every i, block in @blocks {
+    (result == i) == (not block.is_wall and block.start <= slot < block.end())
+  }
+
   index = try covering(@blocks, slot)
   if @blocks[index].is_wall { none } else { index }
 }
@@ -124,4 +196,11 @@ fn find_again(others: [Block], index: Size, plan: ChangePlan) -> Landing fails R
   } else {
     find_resize(others, plan.old_slots, index, plan.new_slots.width, plan.prefer)
   }
+}
+
+// The plan is for the item on this slot. Once that's lifted, the moves make room on its new slots.
+spec fn Row.can_follow(self, slot: Int, plan: ChangePlan) -> Bool {
+  item = @item_on(slot) else return false
+  plan.old_slots == @blocks[item].span()
+    and make_room(@blocks.without(item), plan.moves, plan.new_slots)
 }
