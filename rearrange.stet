@@ -65,11 +65,54 @@ pub fn Row.preview_drag(self, slot: Int, to: Int, prefer: Direction? = none) -> 
 // fewest other items, or shrinks by giving up slots on the preferred side.
 pub fn Row.preview_resize(self, slot: Int, width: Int, prefer: Direction = :right) -> ChangePlan
     fails Refusal {
+  claim never panics
+  claim if succeeds {
+    @can_follow(slot, result) and result.new_slots.width == width and result.prefer == prefer
+  }
+
+  // An item that doesn't grow keeps its edge on the side that isn't preferred, and nothing moves.
+  claim if succeeds and width <= result.old_slots.width {
+    result.moves.is_empty() and match prefer {
+      :left => result.new_slots.end() == result.old_slots.end()
+      :right => result.new_slots.start == result.old_slots.start
+    }
+  }
+
+  // One that grows does so in a legal way.
+  claim if @item_on(slot) is some(item) and width > @blocks[item].width and succeeds {
+    rest = @blocks.without(item)
+    is_way_to_grow(rest, after_moves(rest, result.moves), result.old_slots, item, result.new_slots)
+  }
+
+  // If there's any legal way to grow, there's a plan, and it's at least as good.
+  claim if @item_on(slot) is some(item) and width > @blocks[item].width {
+    rest = @blocks.without(item)
+    every other: List<Block> {
+      every slots: Span {
+        if slots.width == width and is_way_to_grow(rest, other, @blocks[item].span(), item, slots) {
+          succeeds
+            and grows_as_well(
+              rest,
+              after_moves(rest, result.moves),
+              result.new_slots,
+              other,
+              slots,
+              prefer,
+            )
+        }
+      }
+    }
+  }
+
   index = @item_on(slot) else fail :no_item
   old_slots = @blocks[index].span()
   others = lifted(@blocks, index)
   Landing { spot, push } = find_resize(others, old_slots, index, width, prefer)
-  ChangePlan { old_slots, new_slots: spot, prefer, moves: list_moves(others, spot, push) }
+  plan = ChangePlan { old_slots, new_slots: spot, prefer, moves: list_moves(others, spot, push) }
+  proof push_proofs.push_makes_room(others, spot, push, plan.moves)
+  proof turn_proofs.moves_work_in_turn(others, spot, push, plan.moves)
+  prove push_proofs.is_outcome(others, after_moves(others, plan.moves), spot, push)
+  plan
 }
 
 // Carries out a plan. It fails with :stale_plan unless a preview would give the same plan now.
@@ -177,9 +220,36 @@ fn find_resize(others: [Block], item: Span, index: Size, width: Int, prefer: Dir
       and search.is_push(others, result.spot, result.push)
   }
 
+  claim if succeeds and width <= item.width {
+    result.push.count() == 0
+      and result.spot.start == if prefer == :left { item.end() - width } else { item.start }
+  }
+
+  claim if succeeds and width > item.width { includes(result.spot, item) }
+  claim if width > item.width {
+    every other: List<Block> {
+      every slots: Span {
+        if slots.width == width and is_way_to_grow(others, other, item, index, slots) {
+          succeeds and growth_proofs.is_as_good(others, result, other, slots, prefer)
+        }
+      }
+    }
+  }
+
   if width < 1 { fail :too_narrow }
   if width > item.width {
-    return best_growth(others, item, index, width - item.width, prefer) else fail :no_room
+    best = best_growth(others, item, index, width - item.width, prefer)
+    prove every other: List<Block> {
+      every slots: Span {
+        if slots.width == width and is_way_to_grow(others, other, item, index, slots) {
+          best is some(found) and growth_proofs.is_as_good(others, found, other, slots, prefer)
+        }
+      }
+    } by {
+      growth_proofs.nothing_is_better(others, item, index, best, other, slots, prefer)
+    }
+
+    return best else fail :no_room
   }
 
   start = if prefer == :left { item.end() - width } else { item.start }

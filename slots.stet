@@ -8,11 +8,12 @@ part rearrange
 import ./layout/fit { nearest_start }
 import ./layout/geometry { Block, covering, has_wall, in_the_way, is_layout, overlaps }
 import ./layout/growth { Landing, best_growth }
+import ./layout/growth_proofs
 import ./layout/moves { list_moves, push_and_insert }
 import ./layout/push_proofs
 import ./layout/rules {
-  after_moves, can_clear, is_as_near, is_clearing, is_no_better, is_vacant, lists_each, make_room,
-  share_walls, vacancies_around,
+  after_moves, can_clear, grows_as_well, includes, is_as_near, is_clearing, is_no_better, is_vacant,
+  is_way_to_grow, lists_each, make_room, share_walls, vacancies_around,
 }
 import ./layout/search { Push, best_push }
 import ./layout/turn_proofs

@@ -3,7 +3,7 @@
 // Its neighbors keep their sides, so the only choice is how much of the gain to take on the left.
 // The number of items that move on each side is settled first, and then the exact slots.
 import ./geometry { Block, Direction, Span, is_layout }
-import ./rules { includes, splits_at }
+import ./rules { goes, includes, splits_at }
 import ./search { Push, is_better, is_push, packed_start }
 
 // An item's new slots, and the push that clears them.
@@ -19,9 +19,26 @@ pub fn best_growth(
 ) -> Landing? {
   proved require is_lifted(blocks, item, split) and gain > 0
   claim if result is some(found) { is_growth(blocks, item, split, gain, found) }
+  claim every rival: Landing {
+    if is_growth(blocks, item, split, gain, rival) {
+      result is some(found) and lands_as_well(found, rival, prefer)
+    }
+  }
 
   lefts = left_rooms(blocks, item, split)
   rights = right_rooms(blocks, item, split)
+  prove every rival: Landing {
+    if is_growth(blocks, item, split, gain, rival) {
+      has_room(lefts, rights, split, gain, rival.push)
+        and item.start - rival.spot.start <= lefts[split - rival.push.first]
+        and rival.spot.end() - item.end() <= rights[rival.push.last - split]
+    }
+  } by {
+    prove blocks[split - lefts.size].is_wall and blocks[split + rights.size - 1].is_wall
+    prove lefts[split - rival.push.first] == room_to(blocks, item, split, rival.push.first - 1)
+    prove rights[rival.push.last - split] == room_to(blocks, item, split, rival.push.last)
+  }
+
   push = try smallest_push(lefts, rights, split, gain, prefer)
   left_count = push.count_going(:left)
   right_count = push.count_going(:right)
@@ -173,4 +190,13 @@ pub spec fn is_growth(
     and includes(landing.spot, item)
     and landing.push.split == split
     and is_push(blocks, landing.spot, landing.push)
+}
+
+// The rival's push is no better. If it's the same push, the rival's spot takes those items further,
+// or as far without reaching further in the preferred direction.
+pub spec fn lands_as_well(chosen: Landing, rival: Landing, prefer: Direction) -> Bool {
+  if rival.push != chosen.push { return not is_better(rival.push, chosen.push, prefer) }
+  offset = rival.spot.start - chosen.spot.start
+  extra_travel = offset * (chosen.push.count_going(:right) - chosen.push.count_going(:left))
+  extra_travel > 0 or (extra_travel == 0 and not goes(offset, prefer))
 }

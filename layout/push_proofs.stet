@@ -11,7 +11,7 @@ import ./search {
 import ./turn_proofs { moves_work_in_turn }
 
 // `after` is what a push makes of `before`.
-spec fn is_outcome(before: [Block], after: [Block], spot: Span, push: Push) -> Bool {
+pub spec fn is_outcome(before: [Block], after: [Block], spot: Span, push: Push) -> Bool {
   is_layout(before)
     and spot.width > 0
     and is_push(before, spot, push)
@@ -120,7 +120,13 @@ proof fn it_does_move(
   }
 }
 
-proof fn counts_a_range(blocks: [Block], other: [Block], direction: Direction, from: Int, to: Int) {
+pub proof fn counts_a_range(
+  blocks: [Block],
+  other: [Block],
+  direction: Direction,
+  from: Int,
+  to: Int,
+) {
   require 0 <= from <= to <= blocks.size
   require every i in from..to { goes(shift(blocks, other, i), direction) }
   claim count_going(blocks, other, direction) >= to - from

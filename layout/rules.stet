@@ -124,6 +124,43 @@ pub spec fn splits_at(blocks: [Block], spot: Span, split: Int) -> Bool {
     and spot.end() <= blocks[split].start
 }
 
+// Any legal way for an item to grow onto a spot, once it's lifted from just before index `split`.
+// It keeps its old slots, and every block stays on its own side.
+pub spec fn is_way_to_grow(
+  before: [Block],
+  after: [Block],
+  item: Span,
+  split: Int,
+  spot: Span,
+) -> Bool {
+  includes(spot, item) and is_clearing(before, after, spot) and splits_at(after, spot, split)
+}
+
+// How many slots the blocks travel in total.
+pub spec fn travel(before: [Block], after: [Block]) -> Int {
+  range_list(0, before.size).sum(i => max(shift(before, after, i), -shift(before, after, i)))
+}
+
+// The four tests of a way to grow, in order. The first that tells the two apart favors `chosen`.
+pub spec fn grows_as_well(
+  before: [Block],
+  chosen: [Block],
+  chosen_spot: Span,
+  other: [Block],
+  other_spot: Span,
+  prefer: Direction,
+) -> Bool {
+  if count_moved(before, chosen) != count_moved(before, other) {
+    count_moved(before, chosen) < count_moved(before, other)
+  } else if count_going(before, chosen, prefer) != count_going(before, other, prefer) {
+    count_going(before, chosen, prefer) > count_going(before, other, prefer)
+  } else if travel(before, chosen) != travel(before, other) {
+    travel(before, chosen) < travel(before, other)
+  } else {
+    not goes(other_spot.start - chosen_spot.start, prefer)
+  }
+}
+
 // No wall is on either slot, or between them.
 pub spec fn share_walls(blocks: [Block], slot: Int, other: Int) -> Bool {
   every block in blocks {
