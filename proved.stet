@@ -35,6 +35,41 @@ pub fn fit_then_place(
   row.place(name, start, width, prefer_push)
 }
 
+// Whatever has happened to the row since a drag's preview, the plan applies exactly when the same
+// request would give it now.
+pub fn apply_earlier_drag(
+  earlier: Row<Text>,
+  edit row: Row<Text>,
+  slot: Int,
+  to: Int,
+  prefer: Direction?,
+) fails Refusal {
+  claim if earlier.preview_drag(slot, to, prefer) returns shown {
+    if (old row).preview_drag(slot, to, prefer) returns fresh { succeeds == (shown == fresh) }
+  }
+
+  claim if (old row).preview_drag(slot, to, prefer) fails _ { fails }
+
+  row.apply_change(earlier.preview_drag(slot, to, prefer))
+}
+
+// The same goes for a resize.
+pub fn apply_earlier_resize(
+  earlier: Row<Text>,
+  edit row: Row<Text>,
+  slot: Int,
+  width: Int,
+  prefer: Direction,
+) fails Refusal {
+  claim if earlier.preview_resize(slot, width, prefer) returns shown {
+    if (old row).preview_resize(slot, width, prefer) returns fresh { succeeds == (shown == fresh) }
+  }
+
+  claim if (old row).preview_resize(slot, width, prefer) fails _ { fails }
+
+  row.apply_change(earlier.preview_resize(slot, width, prefer))
+}
+
 // An edit through `get` changes that item's value, on all of its slots, and nothing else.
 pub fn rename(edit row: Row<Text>, at: Int, name: Text) {
   claim never panics

@@ -20,6 +20,10 @@ pub fn Row.preview_drag(self, slot: Int, to: Int, prefer: Direction? = none) -> 
       and result.prefer == (prefer else if to > result.old_slots.start { :left } else { :right })
   }
 
+  claim if @item_on(slot) is some(item) and to == @blocks[item].start {
+    succeeds and result.moves.is_empty()
+  }
+
   // The rest is what `preview` claims, of the row without the item.
   claim if @item_on(slot) is some(item) {
     succeeds == can_clear(@blocks.without(item), to, @blocks[item].width)
@@ -47,6 +51,7 @@ pub fn Row.preview_drag(self, slot: Int, to: Int, prefer: Direction? = none) -> 
   back: Direction = if to > old_slots.start { :left } else { :right }
   way = prefer else back
 
+  prove is_clearing(others, others, old_slots) and rules.count_moved(others, others) == 0
   new_slots = @spot(to, old_slots.width, least_width: 1)
   push = find_push(others, new_slots, way)
   plan = ChangePlan {
@@ -68,6 +73,18 @@ pub fn Row.preview_resize(self, slot: Int, width: Int, prefer: Direction = :righ
   claim never panics
   claim if succeeds {
     @can_follow(slot, result) and result.new_slots.width == width and result.prefer == prefer
+  }
+
+  claim if @item_on(slot) is some(item) {
+    if width < 1 {
+      fails :too_narrow
+    } else if vacancies_around(@blocks, @blocks[item].start, @size) < width - @blocks[item].width {
+      fails :no_room
+    } else {
+      succeeds
+    }
+  } else {
+    fails :no_item
   }
 
   // An item that doesn't grow keeps its edge on the side that isn't preferred, and nothing moves.
@@ -107,6 +124,7 @@ pub fn Row.preview_resize(self, slot: Int, width: Int, prefer: Direction = :righ
   index = @item_on(slot) else fail :no_item
   old_slots = @blocks[index].span()
   others = lifted(@blocks, index)
+  proof fit_proofs.lifting_frees_its_slots(@blocks, index, @size)
   Landing { spot, push } = find_resize(others, old_slots, index, width, prefer)
   plan = ChangePlan { old_slots, new_slots: spot, prefer, moves: list_moves(others, spot, push) }
   proof push_proofs.push_makes_room(others, spot, push, plan.moves)
@@ -117,6 +135,15 @@ pub fn Row.preview_resize(self, slot: Int, width: Int, prefer: Direction = :righ
 
 // Carries out a plan. It fails with :stale_plan unless a preview would give the same plan now.
 pub fn Row.apply_change(edit self, plan: ChangePlan) fails Refusal {
+  claim never panics
+
+  // A plan is accepted exactly when a preview would give it now.
+  claim if (old self).preview_again(plan) returns fresh { succeeds == (plan == fresh) }
+  claim if (old self).preview_again(plan) fails _ { fails }
+  claim if fails { fails :stale_plan and identical(self, old self) }
+  claim if succeeds { @is_after_changing(old self, plan) }
+  claim if plan.new_slots == plan.old_slots { identical(self, old self) }
+
   index = @item_on(plan.old_slots.start) else fail :stale_plan
   if @blocks[index].span() != plan.old_slots { fail :stale_plan }
 
@@ -128,11 +155,22 @@ pub fn Row.apply_change(edit self, plan: ChangePlan) fails Refusal {
   @blocks = blocks
   value = @values.remove(index)
   @values.insert(push.split, value)
+
+  spec others = (old @blocks).without(index)
+  proof push_proofs.push_makes_room(others, spot, push, plan.moves)
+  proof turn_proofs.moves_work_in_turn(others, spot, push, plan.moves)
 }
 
 // Previews a drag and applies it in one call, and returns the plan that it carried out.
 pub fn Row.drag(edit self, slot: Int, to: Int, prefer: Direction? = none) -> ignorable ChangePlan
     fails Refusal {
+  claim never panics
+  claim terminates
+  claim if fails { identical(self, old self) }
+  claim if succeeds { @is_after_changing(old self, result) }
+  claim if (old self).preview_drag(slot, to, prefer) returns shown { succeeds and result == shown }
+  claim if (old self).preview_drag(slot, to, prefer) fails why { fails given and given == why }
+
   plan = @preview_drag(slot, to, prefer)
   @apply_change(plan)
   plan
@@ -145,6 +183,19 @@ pub fn Row.resize(
   width: Int,
   prefer: Direction = :right,
 ) -> ignorable ChangePlan fails Refusal {
+  claim never panics
+  claim terminates
+  claim if fails { identical(self, old self) }
+  claim if succeeds { @is_after_changing(old self, result) }
+  claim if (old self).preview_resize(slot, width, prefer) returns shown {
+    succeeds and result == shown
+  }
+
+  claim if (old self).preview_resize(slot, width, prefer) fails why { fails given and given == why }
+
+  // It has as many items and walls on its left as it had.
+  claim if succeeds { @item_on(result.new_slots.start) == (old self).item_on(slot) }
+
   plan = @preview_resize(slot, width, prefer)
   @apply_change(plan)
   plan
@@ -273,4 +324,26 @@ spec fn Row.can_follow(self, slot: Int, plan: ChangePlan) -> Bool {
   item = @item_on(slot) else return false
   plan.old_slots == @blocks[item].span()
     and make_room(@blocks.without(item), plan.moves, plan.new_slots)
+}
+
+// The preview of the request that a plan was made for. Only claims call this.
+fn Row.preview_again(self, plan: ChangePlan) -> ChangePlan fails Refusal {
+  if plan.new_slots.width == plan.old_slots.width {
+    @preview_drag(plan.old_slots.start, plan.new_slots.start, plan.prefer)
+  } else {
+    @preview_resize(plan.old_slots.start, plan.new_slots.width, plan.prefer)
+  }
+}
+
+// This row is `before` with the value from the plan's old slots on its new ones. The other items
+// have kept their values, widths and order, and have made just the plan's moves.
+spec fn Row.is_after_changing(self, before: Row<T>, plan: ChangePlan) -> Bool {
+  from = before.item_on(plan.old_slots.start) else return false
+  to = @item_on(plan.new_slots.start) else return false
+  @size == before.size
+    and before.can_follow(plan.old_slots.start, plan)
+    and @blocks[to].span() == plan.new_slots
+    and @blocks.without(to) == after_moves(before.blocks.without(from), plan.moves)
+    and identical(@values[to], before.values[from])
+    and identical(@values.without(to), before.values.without(from))
 }

@@ -6,6 +6,7 @@ pub module
 part rearrange
 
 import ./layout/fit { nearest_start }
+import ./layout/fit_proofs
 import ./layout/geometry { Block, covering, has_wall, in_the_way, is_layout, overlaps }
 import ./layout/growth { Landing, best_growth }
 import ./layout/growth_proofs

@@ -50,6 +50,47 @@ pub spec fn lowest_start(blocks: [Block], left: Int, split: Int) -> Int {
   wall.start + filled(blocks, split) - filled(blocks, left)
 }
 
+pub proof fn gaps_are_counted(blocks: [Block], slot: Int, left: Int, right: Int, index: Int) {
+  require are_walls_around(blocks, slot, left, right), left <= index <= right
+  claim vacancies_around(blocks, slot, blocks[index].start)
+    == blocks[index].start - lowest_start(blocks, left, index)
+  decreases index - left
+
+  if index == left {
+    nothing_beyond_is_counted(blocks, slot, left, right, blocks[right].start)
+  } else {
+    gaps_are_counted(blocks, slot, left, right, index - 1)
+    gap_is_counted(blocks, slot, left, right, index - 1)
+  }
+}
+
+pub proof fn lifting_frees_its_slots(blocks: [Block], index: Int, size: Int) {
+  require is_layout(blocks), 0 <= index < blocks.size
+  require not blocks[index].is_wall, blocks[index].end() <= size
+  claim vacancies_around(blocks.without(index), blocks[index].start, size)
+    == vacancies_around(blocks, blocks[index].start, size) + blocks[index].width
+
+  item = blocks[index]
+  rest = blocks.without(index)
+  prove every i in index + 1..blocks.size { blocks[i] == rest[i - 1] }
+  prove every slot in 0..size {
+    share_walls(rest, item.start, slot) == share_walls(blocks, item.start, slot)
+  }
+
+  prove every slot in item.start..item.end() {
+    share_walls(blocks, item.start, slot) and not is_vacant(blocks, slot)
+  }
+
+  prove every slot in 0..size {
+    is_vacant(rest, slot) == (is_vacant(blocks, slot) or item.start <= slot < item.end())
+  }
+
+  prove every n in 0..size + 1 {
+    vacancies_around(rest, item.start, n)
+      == vacancies_around(blocks, item.start, n) + max(0, min(n, item.end()) - item.start)
+  }
+}
+
 // The items before `split` have room left of a new one, and the rest have room right of it.
 pub spec fn fits(
   blocks: [Block],

@@ -2,8 +2,9 @@
 //
 // Its neighbors keep their sides, so the only choice is how much of the gain to take on the left.
 // The number of items that move on each side is settled first, and then the exact slots.
+import ./fit_proofs
 import ./geometry { Block, Direction, Span, is_layout }
-import ./rules { goes, includes, splits_at }
+import ./rules { goes, includes, splits_at, vacancies_around }
 import ./search { Push, is_better, is_push, packed_start }
 
 // An item's new slots, and the push that clears them.
@@ -18,6 +19,8 @@ pub fn best_growth(
   prefer: Direction,
 ) -> Landing? {
   proved require is_lifted(blocks, item, split) and gain > 0
+  spec size = blocks[blocks.size - 1].start
+  claim (result is none) == (vacancies_around(blocks, item.start, size) < item.width + gain)
   claim if result is some(found) { is_growth(blocks, item, split, gain, found) }
   claim every rival: Landing {
     if is_growth(blocks, item, split, gain, rival) {
@@ -27,6 +30,12 @@ pub fn best_growth(
 
   lefts = left_rooms(blocks, item, split)
   rights = right_rooms(blocks, item, split)
+  spec left_wall = split - lefts.size
+  spec right_wall = split + rights.size - 1
+  proof fit_proofs.gaps_are_counted(blocks, item.start, left_wall, right_wall, right_wall)
+  proof fit_proofs.nothing_beyond_is_counted(blocks, item.start, left_wall, right_wall, size)
+  prove has_room(lefts, rights, split, gain, Push { first: left_wall + 1, split, last: right_wall })
+    == (vacancies_around(blocks, item.start, size) >= item.width + gain)
   prove every rival: Landing {
     if is_growth(blocks, item, split, gain, rival) {
       has_room(lefts, rights, split, gain, rival.push)
