@@ -70,6 +70,33 @@ pub fn apply_earlier_resize(
   row.apply_change(earlier.preview_resize(slot, width, prefer))
 }
 
+// An item can be dragged to its nearest fit, and its value is then found on each of those slots.
+pub fn fit_then_drag(
+  edit row: Row<Text>,
+  slot: Int,
+  to: Int,
+  prefer_fit: Direction,
+  prefer_push: Direction?,
+) fails Refusal {
+  claim if (old row).nearest_drag_fit(slot, to, prefer_fit) returns fit {
+    succeeds
+      and (old row).slot(slot) is some(:item(span))
+      and every filled in fit..fit + span.width { row.get(filled) == (old row).get(slot) }
+  }
+
+  start = row.nearest_drag_fit(slot, to, prefer_fit)
+  row.drag(slot, start, prefer_push)
+}
+
+// Whether or not there's room to widen an item, its value is still on every slot that it had.
+pub fn widen(edit row: Row<Text>, slot: Int, width: Int, prefer: Direction) fails Refusal {
+  claim if (old row).slot(slot) is some(:item(span)) and width >= span.width {
+    every filled in span.start..span.end() { row.get(filled) == (old row).get(slot) }
+  }
+
+  row.resize(slot, width, prefer)
+}
+
 // An edit through `get` changes that item's value, on all of its slots, and nothing else.
 pub fn rename(edit row: Row<Text>, at: Int, name: Text) {
   claim never panics
