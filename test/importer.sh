@@ -26,6 +26,11 @@ fn make_every_call<T: Owned>(take first: T, take second: T, take third: T) {
   if edit row.get(2) is some(item) { item = third }
   was_there = row.remove(2) is not none and row.slot(2) == :vacant
   Console.print("{was_there} {row.items().map(span => span.end())} {row.walls().size} {row.size}")
+
+  row.apply_change(row.preview_resize(0, 1))
+  row.apply_change(row.preview_drag(0, 5))
+  row.drag(5, row.nearest_drag_fit(5, 3))
+  Console.print("{row.resize(3, 3).new_slots.start}")
 }
 
 fn main() {
@@ -39,7 +44,7 @@ fn main() {
 }
 END
 
-for _ in 1 2 3 4 5 6; do echo "true [2] 1 6"; done > "$work/expected"
+for _ in 1 2 3 4 5 6; do printf 'true [2] 1 6\n1\n'; done > "$work/expected"
 
 for first_line in "// This program asks for no proofs." "must only panic explicitly"; do
   printf '%s\n\n' "$first_line" | cat - "$work/program.stet" > src/main.stet
