@@ -56,9 +56,7 @@ pub proof fn gaps_are_counted(blocks: [Block], slot: Int, left: Int, right: Int,
     == blocks[index].start - lowest_start(blocks, left, index)
   decreases index - left
 
-  if index == left {
-    nothing_beyond_is_counted(blocks, slot, left, right, blocks[right].start)
-  } else {
+  if index > left {
     gaps_are_counted(blocks, slot, left, right, index - 1)
     gap_is_counted(blocks, slot, left, right, index - 1)
   }
@@ -72,18 +70,6 @@ pub proof fn lifting_frees_its_slots(blocks: [Block], index: Int, size: Int) {
 
   item = blocks[index]
   rest = blocks.without(index)
-  prove every i in index + 1..blocks.size { blocks[i] == rest[i - 1] }
-  prove every slot in 0..size {
-    share_walls(rest, item.start, slot) == share_walls(blocks, item.start, slot)
-  }
-
-  prove every slot in item.start..item.end() {
-    share_walls(blocks, item.start, slot) and not is_vacant(blocks, slot)
-  }
-
-  prove every slot in 0..size {
-    is_vacant(rest, slot) == (is_vacant(blocks, slot) or item.start <= slot < item.end())
-  }
 
   prove every n in 0..size + 1 {
     vacancies_around(rest, item.start, n)

@@ -30,22 +30,22 @@ pub fn best_growth(
 
   lefts = left_rooms(blocks, item, split)
   rights = right_rooms(blocks, item, split)
+
+  // Packing everything against both walls uses all of their vacancies.
   spec left_wall = split - lefts.size
   spec right_wall = split + rights.size - 1
   proof fit_proofs.gaps_are_counted(blocks, item.start, left_wall, right_wall, right_wall)
   proof fit_proofs.nothing_beyond_is_counted(blocks, item.start, left_wall, right_wall, size)
   prove has_room(lefts, rights, split, gain, Push { first: left_wall + 1, split, last: right_wall })
     == (vacancies_around(blocks, item.start, size) >= item.width + gain)
+
+  // No way to grow takes more on a side than its push makes room for.
   prove every rival: Landing {
     if is_growth(blocks, item, split, gain, rival) {
       has_room(lefts, rights, split, gain, rival.push)
         and item.start - rival.spot.start <= lefts[split - rival.push.first]
         and rival.spot.end() - item.end() <= rights[rival.push.last - split]
     }
-  } by {
-    prove blocks[split - lefts.size].is_wall and blocks[split + rights.size - 1].is_wall
-    prove lefts[split - rival.push.first] == room_to(blocks, item, split, rival.push.first - 1)
-    prove rights[rival.push.last - split] == room_to(blocks, item, split, rival.push.last)
   }
 
   push = try smallest_push(lefts, rights, split, gain, prefer)
@@ -95,10 +95,10 @@ fn smallest_push(
 
   var best: Push? = none, right_count = rights.size - 1
   for left_count, room in lefts {
-    invariant 0 <= right_count < rights.size
     invariant right_count == rights.size - 1
       or (left_count > 0 and lefts[left_count - 1] + rights[right_count] >= gain)
-    invariant if best is some(found) { has_room(lefts, rights, split, gain, found) }
+
+    // No push that sends fewer items left beats the best so far.
     invariant every rival: Push {
       if has_room(lefts, rights, split, gain, rival) and split - rival.first < left_count {
         best is some(found) and not is_better(rival, found, prefer)
@@ -131,8 +131,6 @@ fn left_rooms(blocks: [Block], item: Span, split: Size) -> List<Size> {
   while not blocks[index].is_wall {
     invariant 0 <= index < split and rooms.size == split - index and rooms.is_sorted()
     invariant room == rooms[rooms.size - 1] and room <= item.start - blocks[index].end()
-    invariant every i in index..split { rooms[split - 1 - i] == room_to(blocks, item, split, i) }
-    invariant every i in index + 1..split { not blocks[i].is_wall }
 
     room += blocks[index].start - blocks[index - 1].end()
     rooms.push(room)
@@ -156,8 +154,6 @@ fn right_rooms(blocks: [Block], item: Span, split: Size) -> List<Size> {
   while not blocks[index].is_wall {
     invariant split <= index < blocks.size and rooms.size == index - split + 1 and rooms.is_sorted()
     invariant room == rooms[rooms.size - 1] and room <= blocks[index].start - item.end()
-    invariant every i in split..index + 1 { rooms[i - split] == room_to(blocks, item, split, i) }
-    invariant every i in split..index { not blocks[i].is_wall }
 
     room += blocks[index + 1].start - blocks[index].end()
     rooms.push(room)

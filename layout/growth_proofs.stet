@@ -52,7 +52,6 @@ pub proof fn nothing_is_better(
   }
 
   prove is_push(blocks, spot, push)
-  prove is_growth(blocks, item, split, spot.width - item.width, Landing { spot, push })
   if best is some(found) {
     prove every after: List<Block> {
       if is_outcome(blocks, after, found.spot, found.push) {
@@ -80,6 +79,7 @@ proof fn stays_clear(blocks: [Block], other: [Block], item: Span, split: Int, sp
     blocks_need_room(blocks, other, i, split - 1)
   }
 
+  // The same goes for the right.
   prove every i in split..other.size { other[i].start >= packed_start(blocks, spot, split, i) } by {
     blocks_need_room(blocks, other, split, i)
   }
@@ -127,6 +127,8 @@ proof fn passes_the_tests(
 
   outcome_is_counted(blocks, after, chosen, :left)
   outcome_is_counted(blocks, after, chosen, :right)
+
+  // The other way moves at least the items that its push does.
   counts_a_range(blocks, other, :left, rival.push.first, rival.push.split)
   counts_a_range(blocks, other, :right, rival.push.split, rival.push.last)
   if rival.push == chosen.push {
@@ -145,7 +147,6 @@ proof fn outcome_is_counted(
 
   from = if direction == :left { landing.push.first } else { landing.push.split }
   to = from + landing.push.count_going(direction)
-  prove every i in 0..blocks.size { goes(shift(blocks, after, i), direction) == (from <= i < to) }
   prove every n in 0..blocks.size + 1 {
     range_list(0, n).count(i => goes(shift(blocks, after, i), direction))
       == max(0, min(n, to) - from)
