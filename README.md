@@ -3,7 +3,7 @@
 A row of numbered slots whose vacancies mean something, for preset banks, launcher pages and shelf
 plans. You place items of any type and width among fixed walls. If the spot is taken, the row finds
 the push (left, right or both ways) that moves the fewest items, and shows you the moves before you
-apply them.
+apply them. You can drag or resize an item in the same way.
 
 Add it to a Stet project with `stet add PATH/TO/THIS/FOLDER local/slots`.
 
@@ -25,6 +25,11 @@ fn main() {
   bank.apply(plan, "Strings")  // P S S O O # . .
 
   _ = bank.place("Bass", 0) catch refusal { Console.print("Bass: {refusal}") }
+
+  bank.drag(0, 7)  // . S S O O # . P
+  change = bank.preview_resize(3, width: 3)
+  Console.print("Organ: {change.old_slots.start} -> {change.new_slots.start}")
+  bank.apply_change(change)  // S S O O O # . P
 }
 ```
 
@@ -34,13 +39,15 @@ That prints:
 Piano: 1 -> 0
 Organ: 2 -> 3
 Bass: no push can clear those slots
+Organ: 3 -> 2
 ```
 
 demo/main.stet draws a shelf as it fills up: `stet build demo/main.stet -o tmp/demo && tmp/demo`.
 
 ## Calls
 
-Slots are numbered from 0. `width` is 1 and `prefer` is `:right` if you leave them out.
+Slots are numbered from 0. If you leave them out, a new item's or wall's `width` is 1, and `prefer` is
+`:right`, except that a drag to the right prefers to push `:left`, back toward where it came from.
 
 | Call | What it does |
 |-|-|
@@ -50,6 +57,11 @@ Slots are numbered from 0. `width` is 1 and `prefer` is `:right` if you leave th
 | `apply(plan, value)` | Makes the plan's moves, and puts the item on its spot. |
 | `place(value, at, width, prefer)` | Does both, and returns the moves. |
 | `nearest_fit(at, width, prefer)` | Returns the nearest start where the item can be placed, between the same walls as slot `at`. A tie goes the way that you `prefer`. |
+| `preview_drag(slot, to, prefer)` | Returns a `ChangePlan` that would make the item on a slot start at `to`. |
+| `preview_resize(slot, width, prefer)` | Returns a `ChangePlan` that would give the item on a slot that width. |
+| `apply_change(plan)` | Lifts the item from the plan's `old_slots`, makes its `moves`, and puts the item on its `new_slots`. |
+| `drag(slot, to, prefer)`, `resize(slot, width, prefer)` | Preview and apply in one call, and return the plan. |
+| `nearest_drag_fit(slot, to, prefer)` | Returns what `nearest_fit` would from `to`, for the item on a slot, in the row without it. |
 | `get(slot)` | Returns the item on a slot, which you can change in place. |
 | `remove(slot)` | Takes out the item on a slot, and leaves a gap. |
 | `slot(slot)` | Says whether a slot is `:vacant`, or part of an `:item(span)` or a `:wall(span)`. |
@@ -58,30 +70,46 @@ Slots are numbered from 0. `width` is 1 and `prefer` is `:right` if you leave th
 **Ties.** Of the pushes that move the fewest items, you get the one that sends the most of them the
 way that you `prefer`, `:left` or `:right`. A wide item counts as one, and distance doesn't count.
 
+**A drag** lifts its item out, so it alone may pass other items and walls. The push, or the refusal, is
+what placing it would give in the row without it. Nothing moves just to close the gap that it leaves.
+
+**A resize** leaves every neighbor on its own side. A shrinking item gives up slots on the side that you
+`prefer`, and nothing else moves. A growing item keeps all of its slots, and spreads left, right or both
+ways, by these tests in order:
+
+1. The fewest other items move.
+2. The most of them go the preferred way.
+3. They travel the fewest slots in total.
+4. The item reaches furthest the preferred way.
+
 **Moves** each have a `from`, a `to` and a `width`. Make them one at a time in the order given, on a
-real shelf or a device, and no item ever lands on another.
+real shelf or a device, and no item ever lands on another. A `ChangePlan` lists only the other items'
+moves, so lift its item out before them, and put it down afterward.
 
 **A plan** names positions and not items. If you replace an item with another of the same width, an
 earlier plan still applies, and moves the new one.
 
 **A call that's refused** leaves the row as it was, and fails with the first `Refusal` here that
-applies. `apply` only ever gives the last, and `nearest_fit` needs only slot `at` to be in the row and
-off a wall. `place` and `apply` don't hand back an item that they refuse. So if yours can't be copied,
-`preview` first, and `apply` before the row changes.
+applies. `apply` and `apply_change` only ever give the last, and a nearest fit needs only the slot that
+you aim at to be in the row and off a wall. `place` and `apply` don't hand back an item that they refuse.
+So if yours can't be copied, `preview` first, and `apply` before the row changes. A drag or a resize
+never copies or drops its item.
 
 | Refusal | Why |
 |-|-|
+| `:no_item` | The slot that should name an item is vacant, on a wall or outside the row. |
 | `:too_narrow` | An item's width is under 1, or a wall's is under 0. |
 | `:outside_row` | The slots aren't all in the row. |
 | `:on_wall` | The slots include a wall, or lie across one. |
 | `:on_item` | A new wall would stand on an item. Walls don't push. |
-| `:no_room` | No push clears those slots. Either the walls have too few vacancies between them, or a wide item fits on neither side, and then `nearest_fit` finds a spot that works. |
+| `:no_room` | No push clears those slots. Either the walls have too few vacancies between them, or a wide item fits on neither side, and then `nearest_fit` finds a spot that works. An item can't grow by more than the vacancies between its walls. |
 | `:stale_plan` | A preview would no longer give this plan. Preview again. |
 
 **Speed.** Memory depends on the number of items and walls, and not on the row's size. `get` and
 `slot` are binary searches, and the other calls take at most linear time. Previewing or applying a
-push of a million items takes about 0.1 s. Adding or removing an item takes time for each one to its
-right, so fill a long row from the left: 100,000 items take 0.03 s that way, and 10 s from the right.
+push of a million items takes about 0.1 s, for a drag or a resize too. Those two take time for every
+item and wall in the row, even if nothing moves. Adding or removing an item takes time for each one to
+its right, so fill a long row from the left: 100,000 items take 0.03 s that way, and 10 s from the right.
 
 ## What's proved
 
@@ -101,8 +129,22 @@ right, so fill a long row from the left: 100,000 items take 0.03 s that way, and
   start there that works is nearer, and a tie goes the way that you prefer. From a slot in the row that
   isn't a wall, and for a width of at least 1, it's refused exactly when those walls have too few
   vacancies between them.
+- A drag's plan has the item's old slots, and as many from the start that you asked for. What's said
+  above of a preview's moves, of when it succeeds and of the nearest fit holds for a drag, in the row
+  without the item. With no preference, its push prefers left exactly when the drag is to the right.
+- A resize's plan has the item's old slots, and the width that you asked for. Once the item is lifted,
+  its moves can be made one at a time, and clear the new slots. A shrinking item gives up slots on the
+  preferred side, and nothing moves.
+- A growing item keeps its old slots, and every item and wall stays on its own side of it. No legal way
+  to grow does better on the four tests. There's no room exactly when its walls have fewer vacancies
+  between them than it would gain, and never when there's a legal way.
+- `apply_change` accepts an earlier preview exactly when the same request would give that plan now.
+  `drag` and `resize` carry out just the plan that their preview gives, or give its refusal.
+- Carrying out such a plan puts the item's value on exactly the new slots, and makes just the moves that
+  are listed. The other items keep their values, widths and order, none crosses a wall, and no wall
+  moves. Asking for the start or the width that the item has succeeds, and changes nothing.
 - A call that's refused leaves the row as it was, and gives the first refusal in the table that applies,
-  or `:stale_plan` if it's `apply`.
+  or `:stale_plan` if it's `apply` or `apply_change`.
 - A new row is empty. `get` and `slot` say what's on a slot, and `items` and `walls` list each item or
   wall once, from left to right.
 - Assigning through `get` changes only that item's value. `remove` returns what `get` would have, and
@@ -110,8 +152,8 @@ right, so fill a long row from the left: 100,000 items take 0.03 s that way, and
 - The search for a push always ends, and no call panics, unless you pass `new` a size that's negative
   or over 2^56.
 
-The claims are in slots.stet, and those about several calls are in proved.stet. Their terms are defined
-in layout/rules.stet and at the end of slots.stet.
+The claims are in slots.stet and rearrange.stet, and their terms are defined at the end of those files
+and in layout/rules.stet. Those about several calls are in proved.stet.
 
 **Where the proofs stop.** Each is checked for rows of Int, of Text or of both, though the code that
 finds and makes a push never sees an item's value. They assume the standard library's claims, and that
@@ -126,13 +168,14 @@ most of the calls even so.
 
 - That a program in another project can be released, with the example above or with every call on six
   kinds of item.
-- The defaults for `width` and `prefer`, and the refusals' messages.
+- The defaults for `width` and `prefer`, apart from that of a drag's push, and the refusals' messages.
 - That a plan outlives an unrelated change, or a change of item.
 - That the moves to the left come before those to the right.
-- That a push or a fit among 100,000 items finishes within a test's time limit. Nothing checks the rest
-  of what's said under Speed.
+- That a push, a fit, a drag or a resize among 100,000 items finishes within a test's time limit. Nothing
+  checks the rest of what's said under Speed.
 
 The tests also have a model that tries every arrangement, and shares no code with the package or its
 claims. Answers and refusals are compared with it for every placement and new wall in every row of up
 to 5 slots with walls up to 2 wide, and for every placement in up to 8 slots with no walls.
-`nearest_fit` is compared on such rows of 5 slots and of 7.
+Drags and both nearest fits are compared on such rows of 5 slots and of 7, and resizes on those of 5 and
+of 8.
