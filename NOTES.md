@@ -1,9 +1,11 @@
 # Notes
 
 ## Open questions
-- **Which way does a tie go in a drag's nearest fit, if no preference is stated?** Here it goes right,
-  since the ticket calls it "today's nearest fit". In `aaBB`, the nearest fit for dragging slot 0 to 1
-  is 2. If "a tie goes back toward where it came from" covers the fit as well as the push, it would be 0.
+- **What should an undo do when a later edit is in its way?** The ticket doesn't say. In `a....`, drag
+  slot 0 to 3 and place c on slot 0: undoing the drag would put a on c. In `ab.`, drag slot 0 to 1
+  preferring right, and build a wall of width 0 before slot 2: undoing would take b across it. Rules 1,
+  2 and 11 forbid those, and nothing else may move, so here the undo is refused as stale. It could
+  say "an item is in the way" or "a wall is in the way" instead.
 
 ## Rules that must always hold
 1. Nothing overlaps, and nothing sticks out of the row.
@@ -15,18 +17,25 @@
 5. I'm told that there's no room only if there's no legal way. A refusal changes nothing.
 6. Applying a preview does exactly what I was shown, or else changes nothing. It's accepted exactly when
    the same request would give the same plan now, including a dragged or resized item's old slots.
-7. I can make the moves one at a time, in the order shown, and no item lands on another. For a drag or
-   a resize, I lift the item first and put it down last.
+7. I can make the moves one at a time, in the order shown, and no item lands on another. For a drag, a
+   resize or an undo, I lift the item first and put it down last.
 8. A wall stands where I put it, and building it disturbs nothing.
 9. The nearest fit is a spot where I can place my item, between the same walls, and none is nearer.
-10. A drag or a resize never loses, duplicates or swaps my items' values.
-11. Only a dragged item ever passes another item or a wall.
+10. A drag, a resize or an undo never loses, duplicates or swaps my items' values.
+11. Only a dragged item ever passes another item or a wall, on its way there or when the drag is undone.
 12. A drag keeps its item's width. Its push, its refusal and its nearest fit are those of placing the item
     in the row without it.
 13. A growing item keeps all of its old slots, and every neighbor stays on its own side. Of the ways that
     tie under rule 4, the others travel the fewest slots in total, and then the item reaches furthest
     the preferred way. There's no room exactly when its walls have fewer vacancies than it would gain.
 14. A shrinking item gives up slots on the preferred side, and nothing else moves.
+15. Undoing straight after a drag or a resize always succeeds, and leaves the row exactly as it was
+    before, values included. An undo that's refused changes nothing.
+16. An undo puts the item on the plan's old slots, and each item that the plan moved back where it
+    started. Nothing else moves, so what I've done since stays as it is. I'm given the plan's moves
+    turned around, last first.
+17. An undo is stale if no item fills exactly the plan's new slots, or exactly the slots where one of
+    its moves ended.
 
 ## Other rules
 - A wall may have width 0. Adding one at an end of the row, or where there's one already, succeeds and
@@ -37,3 +46,7 @@
   refused with "there's no item on that slot", before every other refusal.
 - Asking for the start or the width that an item already has succeeds, and changes nothing.
 - With no preference stated, a tie between pushes goes left for a drag to the right, and otherwise right.
+- With no preference stated, a tie in a drag's nearest fit goes right, whichever way the drag is.
+- An undo is one call, with no preview, and never copies an item. Placing and removing have no undo.
+- An undo is also stale if an item would land on another item or a wall, or outside the row, or would
+  pass one against rule 11.
