@@ -1,0 +1,183 @@
+import slots { ChangePlan, Move, Row, Span }
+import ./pictures { picture_of, row_of }
+
+fn steps(moves: [Move]) -> List<(Int, Int)> { moves.map(move => (move.from, move.to)) }
+
+fn expect_stale(picture: Str, plan: ChangePlan) {
+  var row = row_of(picture)
+  expect row.undo(plan) fails :stale_plan
+  expect picture_of(row) == picture
+}
+
+test "a reorder is undone" {
+  var row = row_of("abcd")
+  plan = row.drag(0, 3)
+  expect picture_of(row) == "bcda"
+  expect steps(row.undo(plan)) == [(2, 3), (1, 2), (0, 1)]
+  expect picture_of(row) == "abcd"
+}
+
+test "a wide item goes back past a wall" {
+  var row = row_of("aa.#bc..")
+  plan = row.drag(1, 4)
+  expect picture_of(row) == "...#aabc"
+  expect steps(row.undo(plan)) == [(6, 4), (7, 5)]
+  expect picture_of(row) == "aa.#bc.."
+}
+
+test "growing is undone" {
+  var row = row_of(".abcd.")
+  plan = row.resize(2, 3)
+  expect picture_of(row) == "abbbcd"
+  expect steps(row.undo(plan)) == [(4, 3), (5, 4), (0, 1)]
+  expect picture_of(row) == ".abcd."
+}
+
+test "shrinking is undone" {
+  var row = row_of("aaab")
+  plan = row.resize(1, 1)
+  expect picture_of(row) == "a..b"
+  expect row.undo(plan).is_empty()
+  expect picture_of(row) == "aaab"
+}
+
+test "an undo leaves a later edit as it is" {
+  var row = row_of("ab....")
+  plan = row.drag(0, 1, :right)
+  row.place('c', 5)
+  expect picture_of(row) == ".ab..c"
+  expect steps(row.undo(plan)) == [(2, 1)]
+  expect picture_of(row) == "ab...c"
+}
+
+test "a change is stale until the one that disturbed it has been undone" {
+  var row = row_of("ab...")
+  resize = row.resize(0, 2)
+  drag = row.drag(2, 4)
+  expect picture_of(row) == "aa..b"
+  expect row.undo(resize) fails :stale_plan
+  expect picture_of(row) == "aa..b"
+
+  row.undo(drag)
+  expect picture_of(row) == "aab.."
+  row.undo(resize)
+  expect picture_of(row) == "ab..."
+}
+
+test "an undo is stale once its item is resized" {
+  var row = row_of("a....")
+  plan = row.drag(0, 3)
+  row.resize(3, 2)
+  expect row.undo(plan) fails :stale_plan
+  expect picture_of(row) == "...aa"
+}
+
+test "an undo is stale once its item is removed, until one as wide takes its place" {
+  var row = row_of("a....")
+  plan = row.drag(0, 3)
+  _ = row.remove(3)
+  expect row.undo(plan) fails :stale_plan
+
+  row.place('c', 3)
+  row.undo(plan)
+  expect picture_of(row) == "c...."
+  expect row.undo(plan) fails :stale_plan
+}
+
+test "undoing a drag that went nowhere changes nothing" {
+  var row = row_of(".aa.")
+  plan = row.drag(2, 1)
+  expect row.undo(plan).is_empty()
+  expect picture_of(row) == ".aa."
+}
+
+test "an undo is stale unless an item fills exactly the slots where each move ended" {
+  plan = row_of("aBB...").preview_drag(0, 1, :right)  // It gives `.aBB..`.
+  expect_stale(each(".a....", ".ab...", ".abc..", ".aBBB.", ".a.BB.", ".a##.."), plan)
+}
+
+test "an undo doesn't need its plan to be the best one any more" {
+  var row = row_of("abc.")
+  plan = row.drag(0, 2, :right)
+  expect picture_of(row) == ".bac"
+  _ = row.remove(1)
+  row.add_wall(1)
+  row.undo(plan)
+  expect picture_of(row) == "a#c."
+}
+
+test "an undo is stale if its item's old slots have been taken, or split by a wall" {
+  drag = row_of("AA...").preview_drag(0, 3)
+  expect_stale(each("c..AA", ".c.AA", ".CCAA", "#..AA", ".|..AA"), drag)
+
+  shrink = row_of("aaab.").preview_resize(0, 1)
+  expect_stale(each("a.cb.", "a#.b.", "a|..b.", "a.|.b."), shrink)
+}
+
+test "an undo is stale if a pushed item's old slots have been taken, or split by a wall" {
+  plan = row_of(".BB..a").preview_drag(5, 2, :right)  // It gives `..aBB.`.
+  expect_stale(each(".caBB.", ".#aBB.", "..|aBB."), plan)
+}
+
+test "an undo takes no pushed item across a wall that has been built since" {
+  drag = row_of("abc.").preview_drag(0, 1, :right)
+  expect_stale(each(".a|bc", ".ab|c"), drag)
+
+  growth = row_of(".ab").preview_resize(2, 2)
+  expect_stale("a|bb", growth)
+}
+
+test "a dragged item goes back past items and walls that have been added since" {
+  var row = row_of("a....")
+  plan = row.drag(0, 4)
+  row.place('c', 1)
+  row.add_wall(2)
+  row.add_wall(4, 0)
+  row.undo(plan)
+  expect picture_of(row) == "ac#.|."
+}
+
+test "an undo of an altered plan is refused if it would break a rule" {
+  plan = row_of("ab...").preview_drag(0, 1, :right)
+  move = plan.moves[0]
+  far = 1 << 56
+  altered = each(
+    ChangePlan { ..plan, old_slots: Span { start: 0, width: 0 } },
+    ChangePlan { ..plan, old_slots: Span { start: 5, width: 1 } },
+    ChangePlan { ..plan, old_slots: Span { start: far, width: far } },
+    ChangePlan { ..plan, old_slots: Span { start: 3, width: 2 } },  // A resize that passes b.
+    ChangePlan { ..plan, old_slots: Span { start: 1, width: 1 } },
+    ChangePlan { ..plan, moves: [move, move] },
+    ChangePlan { ..plan, moves: [Move { ..move, from: 2 }] },
+    ChangePlan { ..plan, moves: [Move { ..move, from: far }] },
+    ChangePlan { ..plan, moves: [Move { ..move, from: 3, to: 1 }] },
+    ChangePlan { ..plan, moves: [Move { ..move, to: 3 }, Move { ..move, from: 3 }] },
+    ChangePlan { ..plan, moves: [Move { from: 4, to: 5, width: 0 }] },
+  )
+
+  expect_stale(".ab..", altered)
+}
+
+unique type Ticket { holder: Text }
+
+test "items that can't be copied are put back" {
+  var row = Row<Ticket>.new(3)
+  row.place(Ticket { holder: "Ann" }, 0)
+  row.place(Ticket { holder: "Bo" }, 1)
+  drag = row.drag(0, 1)
+  resize = row.resize(0, 2)
+  expect row.undo(drag) fails :stale_plan
+  row.undo(resize)
+  row.undo(drag)
+  expect row.get(0)?.holder == "Ann" and row.get(1)?.holder == "Bo" and row.get(2) is none
+}
+
+test "a drag past very many, very wide items is undone" {
+  count = 100_000
+  width = 1 << 39
+  var row = Row<Int>.new(count * width)
+  for number in 0..count { row.place(number, number * width, width) }
+  plan = row.drag(0, row.size - width)
+  expect row.undo(plan).size == count - 1
+  for number in 0..count { expect row.get(number * width) == number }
+}
