@@ -66,18 +66,26 @@ fn follow_plan(edit model: Model, slot: Int, plan: ChangePlan) {
   model.add(Piece { ..item, start: plan.new_slots.start, width: plan.new_slots.width })
 }
 
-fn drag_in_both(edit row: Row<Char>, edit model: Model, slot: Int, to: Int, prefer: Direction?) {
+// Returns the plan, unless the drag is refused.
+fn drag_in_both(
+  edit row: Row<Char>,
+  edit model: Model,
+  slot: Int,
+  to: Int,
+  prefer: Direction?,
+) -> ChangePlan? {
   next = model.dragged(slot, to, prefer) catch refusal {
     expect row.preview_drag(slot, to, prefer) fails given and given == refusal
     expect row.drag(slot, to, prefer) fails given and given == refusal
     expect model_of(row) == model
-    return
+    return none
   }
 
   plan = row.preview_drag(slot, to, prefer)
   expect row.drag(slot, to, prefer) == plan
   follow_plan(edit model, slot, plan)
   expect model == next and model_of(row) == model
+  plan
 }
 
 fn resize_in_both(
@@ -86,17 +94,33 @@ fn resize_in_both(
   slot: Int,
   width: Int,
   prefer: Direction,
-) {
+) -> ChangePlan? {
   next = model.resized(slot, width, prefer) catch refusal {
     expect row.preview_resize(slot, width, prefer) fails given and given == refusal
     expect row.resize(slot, width, prefer) fails given and given == refusal
     expect model_of(row) == model
-    return
+    return none
   }
 
   plan = row.preview_resize(slot, width, prefer)
   expect row.resize(slot, width, prefer) == plan
   follow_plan(edit model, slot, plan)
+  expect model == next and model_of(row) == model
+  plan
+}
+
+fn undo_in_both(edit row: Row<Char>, edit model: Model, plan: ChangePlan) {
+  next = model.undone(plan) catch refusal {
+    expect row.undo(plan) fails given and given == refusal
+    expect model_of(row) == model
+    return
+  }
+
+  moves = row.undo(plan)
+  expect moves == plan.moves.reversed().map(move => Move { ..move, from: move.to, to: move.from })
+
+  back = ChangePlan { ..plan, old_slots: plan.new_slots, new_slots: plan.old_slots, moves }
+  follow_plan(edit model, plan.new_slots.start, back)
   expect model == next and model_of(row) == model
 }
 
@@ -160,14 +184,16 @@ test "the nearest fit from every slot of every small row" {
   }
 }
 
-test "every drag in every small row" {
+test "every drag in every small row, and its undo" {
   prefer = each<Direction?>(none, :left, :right)
   for original in all_models(5, [0, 1, 2]) + all_models(7, []) {
     original_row = row_of(original)
     for slot in -1..=original.size {
       for to in -1..=original.size {
         var row = copy original_row, model = copy original
-        drag_in_both(edit row, edit model, slot, to, prefer)
+        plan = drag_in_both(edit row, edit model, slot, to, prefer) else continue
+        undo_in_both(edit row, edit model, plan)
+        expect model == original
       }
     }
   }
@@ -190,14 +216,16 @@ test "the nearest fit of every drag in every small row" {
   }
 }
 
-test "every resize in every small row" {
+test "every resize in every small row, and its undo" {
   prefer = each(Direction.all)
   for original in all_models(5, [0, 1, 2]) + all_models(8, []) {
     original_row = row_of(original)
     for slot in -1..=original.size {
       for width in -1..=original.size + 1 {
         var row = copy original_row, model = copy original
-        resize_in_both(edit row, edit model, slot, width, prefer)
+        plan = resize_in_both(edit row, edit model, slot, width, prefer) else continue
+        undo_in_both(edit row, edit model, plan)
+        expect model == original
       }
     }
   }
@@ -230,8 +258,37 @@ test "a plan applies to just those small rows where its request would give it" {
   swap_plans(rows, row => row.preview_resize(slot, number, prefer else :right))
 }
 
+// The plans of all the drags and resizes in rows of a size, each once.
+fn all_plans(size: Int, prefer: Direction) -> List<ChangePlan> {
+  var plans = List<ChangePlan>()
+  for row in all_models(size, []).map(row_of) {
+    for item in row.items() {
+      for number in 0..=size {
+        plans.push_unique(row.preview_drag(item.start, number, prefer)) catch _ {}
+        plans.push_unique(row.preview_resize(item.start, number, prefer)) catch _ {}
+      }
+    }
+  }
+
+  plans
+}
+
+// This stands for any edits at all between a change and its undo.
+test "every small row's plans are undone in every other small row" {
+  set_time_limit(120s)
+  plans = all_plans(5, each(Direction.all))
+  for original in all_models(each(4, 5), [0, 1]) {
+    original_row = row_of(original)
+    for plan in plans {
+      var row = copy original_row, model = copy original
+      undo_in_both(edit row, edit model, plan)
+    }
+  }
+}
+
 type Position = Int where -1 <= it <= 12
 type Width = Int where 0 <= it <= 4
+type Age = Int where 0 <= it <= 3  // How many drags and resizes there have been since.
 
 type Step =
   | place(Position, Width, Direction)
@@ -239,9 +296,10 @@ type Step =
   | add_wall(Position, Width)
   | drag(Position, Position, Direction?)
   | resize(Position, Width, Direction)
+  | undo(Age)
 
 test "any series of calls agrees with the model" (steps: List<Step>) {
-  var row = Row<Char>.new(12), model = Model { size: 12 }
+  var row = Row<Char>.new(12), model = Model { size: 12 }, plans = List<ChangePlan>()
   for number, step in steps {
     match step {
       :place(start, width, prefer) => {
@@ -253,8 +311,14 @@ test "any series of calls agrees with the model" (steps: List<Step>) {
         expect row.remove(slot) == index.map(found => model.pieces.remove(found).name)
       }
       :add_wall(start, width) => add_wall_to_both(edit row, edit model, start, width)
-      :drag(slot, to, prefer) => drag_in_both(edit row, edit model, slot, to, prefer)
-      :resize(slot, width, prefer) => resize_in_both(edit row, edit model, slot, width, prefer)
+      :drag(slot, to, prefer) => {
+        plans.push(drag_in_both(edit row, edit model, slot, to, prefer) else continue)
+      }
+      :resize(slot, width, prefer) => {
+        plans.push(resize_in_both(edit row, edit model, slot, width, prefer) else continue)
+      }
+      :undo(age) =>
+        undo_in_both(edit row, edit model, plans.get(plans.size - 1 - age) else continue)
     }
 
     expect model_of(row) == model

@@ -1,6 +1,6 @@
 // A slow version of the spec, which tries every way to arrange a row. It calls nothing of the
 // package's.
-import slots { Direction, Refusal }
+import slots { ChangePlan, Direction, Refusal }
 
 // A wall's name is '#', and each item has a letter of its own.
 pub data Piece { name: Char, start: Int, width: Int }
@@ -124,6 +124,41 @@ pub fn Model.resized(self, slot: Int, width: Int, prefer: Direction) -> Model fa
   })
 
   Model { size: @size, pieces: best else fail :no_room }
+}
+
+fn Model.item_filling(self, start: Int, width: Int) -> Piece fails Refusal {
+  @pieces.first_where(piece => piece.name != '#' and piece.start == start and piece.width == width)
+    else fail :stale_plan
+}
+
+// Puts everything back at once, and only then looks at whether that broke a rule.
+pub fn Model.undone(self, plan: ChangePlan) -> Model fails Refusal {
+  item = @item_filling(plan.new_slots.start, plan.new_slots.width)
+  for move in plan.moves { _ = @item_filling(move.to, move.width) }
+
+  restored = Piece { ..item, start: plan.old_slots.start, width: plan.old_slots.width }
+  is_drag = restored.width == item.width
+
+  // Only a dragged item may leave its place in the order.
+  in_order = @pieces.filter(piece => piece != item or not is_drag).map(piece => {
+    if piece == item { return restored }
+    move = plan.moves.first_where(m => m.to == piece.start and m.width == piece.width)
+    Piece { ..piece, start: move?.from else piece.start }
+  })
+
+  var next = Model { size: @size }
+  for piece in in_order {
+    if piece.start < end_of(next.pieces) { fail :stale_plan }
+    next.pieces.push(piece)
+  }
+
+  if is_drag {
+    if next.pieces.any(piece => piece.overlaps(restored.start, restored.width)) { fail :stale_plan }
+    next.add(restored)
+  }
+
+  if end_of(next.pieces) > @size { fail :stale_plan }
+  next
 }
 
 // Every row of a size, whose walls have the given widths.
