@@ -14,8 +14,9 @@ import ./layout/growth_proofs
 import ./layout/moves { list_moves, push_and_insert }
 import ./layout/push_proofs
 import ./layout/rules {
-  after_moves, can_clear, grows_as_well, includes, is_as_near, is_clearing, is_no_better, is_vacant,
-  is_way_to_grow, lists_each, make_room, share_walls, vacancies_around,
+  after_moves, can_each_be_made_once, splits_at, takes_back, can_clear, grows_as_well, includes,
+  is_as_near, is_clearing, is_no_better, is_vacant, is_way_to_grow, lists_each, make_room,
+  share_walls, vacancies_around,
 }
 import ./layout/search { Push, best_push }
 import ./layout/turn_proofs

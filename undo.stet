@@ -6,6 +6,14 @@ part of slots
 // moves. It fails with :stale_plan unless there are items where the plan left them, and each has a
 // clear way back.
 pub fn Row.undo(edit self, plan: ChangePlan) -> ignorable List<Move> fails Refusal {
+  claim never panics
+  claim terminates
+  claim if fails { fails :stale_plan and identical(self, old self) }
+  claim succeeds == (old self).can_undo(plan, turned_around(plan.moves))
+  claim if succeeds {
+    takes_back(result, plan.moves) and @is_after_undoing(old self, plan, result)
+  }
+
   index = @item_on(plan.new_slots.start) else fail :stale_plan
   if @blocks[index].span() != plan.new_slots { fail :stale_plan }
 
@@ -25,4 +33,31 @@ pub fn Row.undo(edit self, plan: ChangePlan) -> ignorable List<Move> fails Refus
   value = @values.remove(index)
   @values.insert(run.low, value)
   moves
+}
+
+// An item fills exactly the plan's new slots. Once it's lifted, the moves back can be made, and
+// leave its old slots clear. If it was resized, every item and wall is still on its own side of
+// those.
+spec fn Row.can_undo(self, plan: ChangePlan, back: [Move]) -> Bool {
+  item = @item_on(plan.new_slots.start) else return false
+  rest = @blocks.without(item)
+  after = after_moves(rest, back)
+  @blocks[item].span() == plan.new_slots
+    and can_each_be_made_once(rest, back)
+    and plan.old_slots.width > 0
+    and plan.old_slots.end() <= @size
+    and is_clearing(rest, after, plan.old_slots)
+    and (plan.old_slots.width == plan.new_slots.width or splits_at(after, plan.old_slots, item))
+}
+
+// This row is `before` with the value from the plan's new slots on its old ones. The other items
+// have kept their values, widths and order, and have made just the moves back.
+spec fn Row.is_after_undoing(self, before: Row<T>, plan: ChangePlan, back: [Move]) -> Bool {
+  from = before.item_on(plan.new_slots.start) else return false
+  to = @item_on(plan.old_slots.start) else return false
+  @size == before.size
+    and @blocks[to].span() == plan.old_slots
+    and @blocks.without(to) == after_moves(before.blocks.without(from), back)
+    and identical(@values[to], before.values[from])
+    and identical(@values.without(to), before.values.without(from))
 }

@@ -99,6 +99,19 @@ pub spec fn make_room(before: [Block], moves: [Move], spot: Span) -> Bool {
     and are_the_moves(before, after, moves)
 }
 
+// The moves can be made one at a time, and each takes a different item somewhere new.
+pub spec fn can_each_be_made_once(before: [Block], moves: [Move]) -> Bool {
+  can_be_made_in_turn(before, moves) and are_the_moves(before, after_moves(before, moves), moves)
+}
+
+// `back` is the moves turned around, last first.
+pub spec fn takes_back(back: [Move], moves: [Move]) -> Bool {
+  back.size == moves.size and every turn, move in back {
+    made = moves[moves.size - 1 - turn]
+    move.from == made.to and move.to == made.from and move.width == made.width
+  }
+}
+
 // Going from `before` to `other` takes more moves than these, or as many with no more of them in
 // the preferred direction.
 pub spec fn is_no_better(

@@ -1,0 +1,80 @@
+// Why looking at each move's two neighbors is enough to check a list of moves. None of this is
+// compiled.
+import ./geometry { Block, Move, is_in_order, is_layout }
+import ./rules { after_moves, are_the_moves, can_each_be_made_once, is_move_of, is_named_by }
+
+// The same blocks in the same order, with the walls where they were.
+pub spec fn is_rearranged(before: [Block], after: [Block]) -> Bool {
+  after.size == before.size and is_in_order(after) and every i in 0..before.size {
+    after[i].width == before[i].width
+      and after[i].is_wall == before[i].is_wall
+      and (not before[i].is_wall or after[i].start == before[i].start)
+  }
+}
+
+// The move names the item at an index, which hasn't moved yet, and keeps it between its neighbors.
+pub spec fn has_clear_path(before: [Block], now: [Block], index: Int, move: Move) -> Bool {
+  now.size == before.size
+    and 0 < index < now.size - 1
+    and is_named_by(before[index], move)
+    and now[index] == before[index]
+    and move.to != move.from
+    and now[index - 1].end() <= move.to
+    and move.to + move.width <= now[index + 1].start
+}
+
+// This is `can_each_be_made_once`, for the first few moves.
+pub spec fn works_so_far(before: [Block], moves: [Move], turns: Int) -> Bool {
+  0 <= turns <= moves.size
+    and are_the_moves(before, after_moves(before, moves[..turns]), moves[..turns])
+    and every turn in 0..turns {
+      (any block in after_moves(before, moves[..turn]) { is_named_by(block, moves[turn]) })
+        and is_in_order(after_moves(before, moves[..turn + 1]))
+    }
+}
+
+// Nothing overlaps, so a move names only one item.
+proof fn moves_one_item(before: [Block], moves: [Move], turn: Int, index: Int) {
+  require 0 <= turn < moves.size, 0 <= index < before.size, moves[turn].width > 0
+  require is_in_order(after_moves(before, moves[..turn]))
+  require is_named_by(after_moves(before, moves[..turn])[index], moves[turn])
+  claim every i, block in after_moves(before, moves[..turn]) {
+    after_moves(before, moves[..turn + 1])[i]
+      == if i == index { Block { ..block, start: moves[turn].to } } else { block }
+  }
+}
+
+pub proof fn one_more_move(before: [Block], moves: [Move], turn: Int, index: Int) {
+  require is_layout(before), 0 <= turn < moves.size, works_so_far(before, moves, turn)
+  require is_rearranged(before, after_moves(before, moves[..turn]))
+  require has_clear_path(before, after_moves(before, moves[..turn]), index, moves[turn])
+  claim works_so_far(before, moves, turn + 1)
+  claim is_rearranged(before, after_moves(before, moves[..turn + 1]))
+  claim every i, block in after_moves(before, moves[..turn]) {
+    after_moves(before, moves[..turn + 1])[i]
+      == if i == index { Block { ..block, start: moves[turn].to } } else { block }
+  }
+
+  moves_one_item(before, moves, turn, index)
+  prove is_move_of(before, after_moves(before, moves[..turn + 1]), index, moves[turn])
+}
+
+pub proof fn next_has_clear_path(before: [Block], moves: [Move], turn: Int) {
+  require is_layout(before), 0 <= turn < moves.size, works_so_far(before, moves, turn)
+  require is_rearranged(before, after_moves(before, moves[..turn]))
+  require can_each_be_made_once(before, moves)
+  claim any i in 0..before.size {
+    has_clear_path(before, after_moves(before, moves[..turn]), i, moves[turn])
+  }
+
+  now = after_moves(before, moves[..turn])
+  last = after_moves(before, moves)
+  prove every i in 0..before.size {
+    if is_move_of(before, last, i, moves[turn]) { has_clear_path(before, now, i, moves[turn]) }
+  } by {
+    prove now[i] == before[i]
+    prove is_named_by(now[i], moves[turn])
+    moves_one_item(before, moves, turn, i)
+    prove is_in_order(after_moves(before, moves[..turn + 1]))
+  }
+}
