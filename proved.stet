@@ -5,7 +5,7 @@
 // and would be rejected, since our guards need claims that it doesn't prove.
 must only panic explicitly
 
-import ./slots { Direction, Refusal, Row }
+import ./slots { ChangePlan, Direction, Refusal, Row }
 
 // A plan that has just been previewed is accepted, and the item is then found on each of its slots.
 pub fn preview_then_apply(edit row: Row<Text>, name: Text, at: Int, width: Int, prefer: Direction)
@@ -95,6 +95,34 @@ pub fn widen(edit row: Row<Text>, slot: Int, width: Int, prefer: Direction) fail
   }
 
   row.resize(slot, width, prefer)
+}
+
+// Undoing straight after a drag always succeeds, and leaves the row exactly as it was.
+pub fn drag_then_undo(edit row: Row<Text>, slot: Int, to: Int, prefer: Direction?) fails Refusal {
+  claim identical(row, old row)
+  claim if (old row).preview_drag(slot, to, prefer) succeeds { succeeds }
+
+  plan = row.drag(slot, to, prefer)
+  row.undo(plan)
+}
+
+// The same goes for a resize.
+pub fn resize_then_undo(edit row: Row<Text>, slot: Int, width: Int, prefer: Direction)
+    fails Refusal {
+  claim identical(row, old row)
+  claim if (old row).preview_resize(slot, width, prefer) succeeds { succeeds }
+
+  plan = row.resize(slot, width, prefer)
+  row.undo(plan)
+}
+
+// It also goes for any plan that `apply_change` accepts, however old its preview is.
+pub fn apply_then_undo(edit row: Row<Text>, plan: ChangePlan) -> Bool {
+  claim result and identical(row, old row)
+
+  row.apply_change(plan) catch _ { return true }
+  row.undo(plan) catch _ { return false }
+  true
 }
 
 // An edit through `get` changes that item's value, on all of its slots, and nothing else.

@@ -8,6 +8,7 @@ part rearrange, undo
 import ./layout/fit { nearest_start }
 import ./layout/fit_proofs
 import ./layout/geometry { Block, covering, has_wall, in_the_way, is_layout, overlaps }
+import ./layout/given_move_proofs
 import ./layout/given_moves { make_moves, turned_around }
 import ./layout/growth { Landing, best_growth }
 import ./layout/growth_proofs

@@ -14,6 +14,13 @@ pub fn Row.undo(edit self, plan: ChangePlan) -> ignorable List<Move> fails Refus
     takes_back(result, plan.moves) and @is_after_undoing(old self, plan, result)
   }
 
+  // If nothing has happened since the plan was carried out, the row is as it was before that.
+  claim every earlier: Row<T> {
+    if (old self).is_after_changing(earlier, plan) { succeeds and identical(self, earlier) }
+  } by {
+    can_be_undone(earlier, old self, plan, turned_around(plan.moves))
+  }
+
   index = @item_on(plan.new_slots.start) else fail :stale_plan
   if @blocks[index].span() != plan.new_slots { fail :stale_plan }
 
@@ -60,4 +67,15 @@ spec fn Row.is_after_undoing(self, before: Row<T>, plan: ChangePlan, back: [Move
     and @blocks.without(to) == after_moves(before.blocks.without(from), back)
     and identical(@values[to], before.values[from])
     and identical(@values.without(to), before.values.without(from))
+}
+
+proof fn can_be_undone<T: Owned>(earlier: Row<T>, row: Row<T>, plan: ChangePlan, back: [Move]) {
+  require row.is_after_changing(earlier, plan), takes_back(back, plan.moves)
+  claim row.can_undo(plan, back)
+  claim earlier.is_after_undoing(row, plan, back)
+
+  from = earlier.item_on(plan.old_slots.start) else 0
+  rest = earlier.blocks.without(from)
+  prove growth.is_lifted(rest, plan.old_slots, from)
+  given_move_proofs.moves_can_be_taken_back(rest, plan.moves, back)
 }

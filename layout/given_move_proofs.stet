@@ -1,7 +1,10 @@
-// Why looking at each move's two neighbors is enough to check a list of moves. None of this is
-// compiled.
+// Why looking at each move's two neighbors is enough to check a list of moves, and why a list that
+// was made can be taken back. None of this is compiled.
 import ./geometry { Block, Move, is_in_order, is_layout }
-import ./rules { after_moves, are_the_moves, can_each_be_made_once, is_move_of, is_named_by }
+import ./rules {
+  after_moves, are_the_moves, can_each_be_made_once, is_move_of, is_named_by, can_be_made_in_turn,
+  takes_back,
+}
 
 // The same blocks in the same order, with the walls where they were.
 pub spec fn is_rearranged(before: [Block], after: [Block]) -> Bool {
@@ -76,5 +79,82 @@ pub proof fn next_has_clear_path(before: [Block], moves: [Move], turn: Int) {
     prove is_named_by(now[i], moves[turn])
     moves_one_item(before, moves, turn, i)
     prove is_in_order(after_moves(before, moves[..turn + 1]))
+  }
+}
+
+pub proof fn moves_can_be_taken_back(before: [Block], moves: [Move], back: [Move]) {
+  require is_layout(before), is_rearranged(before, after_moves(before, moves))
+  require can_each_be_made_once(before, moves), takes_back(back, moves)
+  claim can_each_be_made_once(after_moves(before, moves), back)
+  claim after_moves(after_moves(before, moves), back) == before
+
+  after = after_moves(before, moves)
+  steps_are_retraced(before, moves, back, back.size)
+  prove every turn, move in back {
+    (any block in after_moves(after, back[..turn]) { is_named_by(block, move) })
+      and is_in_order(after_moves(after, back[..turn + 1]))
+  } by {
+    steps_are_retraced(before, moves, back, turn)
+    steps_are_retraced(before, moves, back, turn + 1)
+    step_is_retraced(before, moves, moves.size - 1 - turn, move)
+  }
+
+  the_same_items_move(before, after, moves, back)
+}
+
+// Going back passes through the same rows as going forward did.
+proof fn steps_are_retraced(before: [Block], moves: [Move], back: [Move], turns: Int) {
+  require is_layout(before), can_be_made_in_turn(before, moves), takes_back(back, moves)
+  require 0 <= turns <= moves.size
+  claim after_moves(after_moves(before, moves), back[..turns])
+    == after_moves(before, moves[..moves.size - turns])
+  decreases turns
+
+  if turns > 0 {
+    steps_are_retraced(before, moves, back, turns - 1)
+    step_is_retraced(before, moves, moves.size - turns, back[turns - 1])
+  }
+}
+
+// The move back names the item that moved on a turn, and no other.
+proof fn step_is_retraced(before: [Block], moves: [Move], turn: Int, back: Move) {
+  require is_layout(before), can_be_made_in_turn(before, moves), 0 <= turn < moves.size
+  require back == Move { from: moves[turn].to, to: moves[turn].from, width: moves[turn].width }
+  claim is_in_order(after_moves(before, moves[..turn]))
+  claim any block in after_moves(before, moves[..turn + 1]) { is_named_by(block, back) }
+  claim every i, block in after_moves(before, moves[..turn + 1]) {
+    after_moves(before, moves[..turn])[i]
+      == if is_named_by(block, back) { Block { ..block, start: back.to } } else { block }
+  }
+
+  now = after_moves(before, moves[..turn])
+  widths_are_kept(before, moves[..turn])
+  prove turn == 0 or is_in_order(after_moves(before, moves[..(turn - 1) + 1]))
+  index = now.find_where(block => is_named_by(block, moves[turn])) else 0
+  moves_one_item(before, moves, turn, index)
+  prove is_named_by(after_moves(before, moves[..turn + 1])[index], back)
+  prove is_in_order(after_moves(before, moves[..turn + 1]))
+}
+
+proof fn widths_are_kept(before: [Block], moves: [Move]) {
+  claim every i, block in after_moves(before, moves) {
+    block.width == before[i].width and block.is_wall == before[i].is_wall
+  }
+
+  decreases moves.size
+
+  if moves.size > 0 { widths_are_kept(before, moves[..moves.size - 1]) }
+}
+
+proof fn the_same_items_move(before: [Block], after: [Block], moves: [Move], back: [Move]) {
+  require is_layout(before), is_rearranged(before, after)
+  require are_the_moves(before, after, moves), takes_back(back, moves)
+  claim are_the_moves(after, before, back)
+
+  prove every turn, move in moves {
+    every i in 0..before.size {
+      is_move_of(before, after, i, move)
+        == is_move_of(after, before, i, back[moves.size - 1 - turn])
+    }
   }
 }
