@@ -5,7 +5,7 @@
 // and would be rejected, since our guards need claims that it doesn't prove.
 must only panic explicitly
 
-import ./slots { ChangePlan, Direction, Refusal, Row }
+import ./slots { ChangePlan, Direction, Refusal, Row, Span }
 
 // A plan that has just been previewed is accepted, and the item is then found on each of its slots.
 pub fn preview_then_apply(edit row: Row<Text>, name: Text, at: Int, width: Int, prefer: Direction)
@@ -123,6 +123,32 @@ pub fn apply_then_undo(edit row: Row<Text>, plan: ChangePlan) -> Bool {
   row.apply_change(plan) catch _ { return true }
   row.undo(plan) catch _ { return false }
   true
+}
+
+// Whatever has happened since a plan was made, its undo harms nothing that the plan doesn't name.
+pub fn undo_later(edit row: Row<Text>, plan: ChangePlan) fails Refusal {
+  claim every slot: Int {
+    if (old row).slot(slot) is some(:wall(_)) { row.slot(slot) == (old row).slot(slot) }
+  }
+
+  claim every slot: Int {
+    if (old row).slot(slot) is some(:item(span))
+        and span != plan.new_slots
+        and every move in plan.moves { move.to != span.start } {
+      row.slot(slot) == (old row).slot(slot) and row.get(slot) == (old row).get(slot)
+    }
+  }
+
+  // Each move that it does name ended on an item, whose value is now where the move began.
+  claim if succeeds {
+    every move in plan.moves {
+      (old row).slot(move.to) == :item(Span { start: move.to, width: move.width })
+        and row.slot(move.from) == :item(Span { start: move.from, width: move.width })
+        and row.get(move.from) == (old row).get(move.to)
+    }
+  }
+
+  row.undo(plan)
 }
 
 // An edit through `get` changes that item's value, on all of its slots, and nothing else.

@@ -14,6 +14,10 @@ pub fn Row.undo(edit self, plan: ChangePlan) -> ignorable List<Move> fails Refus
     takes_back(result, plan.moves) and @is_after_undoing(old self, plan, result)
   }
 
+  claim if succeeds { @has_each_in_place(old self, plan) } by {
+    each_is_in_place(old self, self, plan, result)
+  }
+
   // If nothing has happened since the plan was carried out, the row is as it was before that.
   claim every earlier: Row<T> {
     if (old self).is_after_changing(earlier, plan) { succeeds and identical(self, earlier) }
@@ -67,6 +71,59 @@ spec fn Row.is_after_undoing(self, before: Row<T>, plan: ChangePlan, back: [Move
     and @blocks.without(to) == after_moves(before.blocks.without(from), back)
     and identical(@values[to], before.values[from])
     and identical(@values.without(to), before.values.without(from))
+}
+
+// Each item that the plan moved is back where it started, and those that it doesn't name have
+// stayed.
+spec fn Row.has_each_in_place(self, before: Row<T>, plan: ChangePlan) -> Bool {
+  (every move in plan.moves {
+    any i in 0..before.blocks.size {
+      before.blocks[i] == Block { start: move.to, width: move.width, is_wall: false }
+        and @holds(Block { ..before.blocks[i], start: move.from }, before.values[i])
+    }
+  })
+    and every i, block in before.blocks {
+      if block.span() != plan.new_slots and every move in plan.moves { move.to != block.start } {
+        @holds(block, before.values[i])
+      }
+    }
+}
+
+spec fn Row.holds(self, block: Block, value: T?) -> Bool {
+  any i in 0..@blocks.size { @blocks[i] == block and identical(@values[i], value) }
+}
+
+proof fn each_is_in_place<T: Owned>(before: Row<T>, row: Row<T>, plan: ChangePlan, back: [Move]) {
+  require takes_back(back, plan.moves), before.can_undo(plan, back)
+  require row.is_after_undoing(before, plan, back)
+  claim row.has_each_in_place(before, plan)
+
+  from = before.item_on(plan.new_slots.start) else 0
+  to = row.item_on(plan.old_slots.start) else 0
+  rest = before.blocks.without(from)
+  after = after_moves(rest, back)
+  prove every i in 0..rest.size {
+    source = if i < from { i } else { i + 1 }
+    target = if i < to { i } else { i + 1 }
+    before.blocks[source] == rest[i]
+      and row.blocks[target] == after[i]
+      and identical(row.values[target], before.values[source])
+  } by {
+    prove identical(row.values.without(to)[i], before.values.without(from)[i])
+  }
+
+  prove every turn in 0..plan.moves.size {
+    any i in 0..rest.size { rules.is_move_of(rest, after, i, back[back.size - 1 - turn]) }
+  }
+
+  prove every i, block in before.blocks {
+    if i != from and every move in plan.moves { move.to != block.start } {
+      row.holds(block, before.values[i])
+    }
+  } by {
+    among_rest = if i < from { i } else { i - 1 }
+    prove after[among_rest] == rest[among_rest]
+  }
 }
 
 proof fn can_be_undone<T: Owned>(earlier: Row<T>, row: Row<T>, plan: ChangePlan, back: [Move]) {
