@@ -108,8 +108,6 @@ proof fn each_is_in_place<T: Owned>(before: Row<T>, row: Row<T>, plan: ChangePla
     before.blocks[source] == rest[i]
       and row.blocks[target] == after[i]
       and identical(row.values[target], before.values[source])
-  } by {
-    prove identical(row.values.without(to)[i], before.values.without(from)[i])
   }
 
   prove every turn in 0..plan.moves.size {
@@ -133,6 +131,5 @@ proof fn can_be_undone<T: Owned>(earlier: Row<T>, row: Row<T>, plan: ChangePlan,
 
   from = earlier.item_on(plan.old_slots.start) else 0
   rest = earlier.blocks.without(from)
-  prove growth.is_lifted(rest, plan.old_slots, from)
   given_move_proofs.moves_can_be_taken_back(rest, plan.moves, back)
 }

@@ -75,10 +75,7 @@ pub proof fn next_has_clear_path(before: [Block], moves: [Move], turn: Int) {
   prove every i in 0..before.size {
     if is_move_of(before, last, i, moves[turn]) { has_clear_path(before, now, i, moves[turn]) }
   } by {
-    prove now[i] == before[i]
-    prove is_named_by(now[i], moves[turn])
     moves_one_item(before, moves, turn, i)
-    prove is_in_order(after_moves(before, moves[..turn + 1]))
   }
 }
 
@@ -94,8 +91,6 @@ pub proof fn moves_can_be_taken_back(before: [Block], moves: [Move], back: [Move
     (any block in after_moves(after, back[..turn]) { is_named_by(block, move) })
       and is_in_order(after_moves(after, back[..turn + 1]))
   } by {
-    steps_are_retraced(before, moves, back, turn)
-    steps_are_retraced(before, moves, back, turn + 1)
     step_is_retraced(before, moves, moves.size - 1 - turn, move)
   }
 
@@ -127,13 +122,7 @@ proof fn step_is_retraced(before: [Block], moves: [Move], turn: Int, back: Move)
       == if is_named_by(block, back) { Block { ..block, start: back.to } } else { block }
   }
 
-  now = after_moves(before, moves[..turn])
   widths_are_kept(before, moves[..turn])
-  prove turn == 0 or is_in_order(after_moves(before, moves[..(turn - 1) + 1]))
-  index = now.find_where(block => is_named_by(block, moves[turn])) else 0
-  moves_one_item(before, moves, turn, index)
-  prove is_named_by(after_moves(before, moves[..turn + 1])[index], back)
-  prove is_in_order(after_moves(before, moves[..turn + 1]))
 }
 
 proof fn widths_are_kept(before: [Block], moves: [Move]) {
@@ -150,11 +139,4 @@ proof fn the_same_items_move(before: [Block], after: [Block], moves: [Move], bac
   require is_layout(before), is_rearranged(before, after)
   require are_the_moves(before, after, moves), takes_back(back, moves)
   claim are_the_moves(after, before, back)
-
-  prove every turn, move in moves {
-    every i in 0..before.size {
-      is_move_of(before, after, i, move)
-        == is_move_of(after, before, i, back[moves.size - 1 - turn])
-    }
-  }
 }

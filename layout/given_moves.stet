@@ -26,6 +26,7 @@ pub fn make_moves(before: [Block], moves: [Move]) -> List<Block>? {
 
   var blocks = copy before
   for turn, move in moves {
+    // The moves so far have passed their checks, and have been made.
     invariant blocks == after_moves(before, moves[..turn]) and is_rearranged(before, blocks)
     invariant works_so_far(before, moves, turn)
 
