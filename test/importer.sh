@@ -30,7 +30,9 @@ fn make_every_call<T: Owned>(take first: T, take second: T, take third: T) {
   row.apply_change(row.preview_resize(0, 1))
   row.apply_change(row.preview_drag(0, 5))
   row.drag(5, row.nearest_drag_fit(5, 3))
-  Console.print("{row.resize(3, 3).new_slots.start}")
+  change = row.resize(3, 3)
+  Console.print("{change.new_slots.start}")
+  Console.print("{row.undo(change).size} {row.items().map(span => span.start)}")
 }
 
 fn main() {
@@ -44,7 +46,7 @@ fn main() {
 }
 END
 
-for _ in 1 2 3 4 5 6; do printf 'true [2] 1 6\n1\n'; done > "$work/expected"
+for _ in 1 2 3 4 5 6; do printf 'true [2] 1 6\n1\n0 [3]\n'; done > "$work/expected"
 
 for first_line in "// This program asks for no proofs." "must only panic explicitly"; do
   printf '%s\n\n' "$first_line" | cat - "$work/program.stet" > src/main.stet
