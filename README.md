@@ -3,7 +3,7 @@
 A row of numbered slots whose vacancies mean something, for preset banks, launcher pages and shelf
 plans. You place items of any type and width among fixed walls. If the spot is taken, the row finds
 the push (left, right or both ways) that moves the fewest items, and shows you the moves before you
-apply them. You can drag or resize an item in the same way.
+apply them. You can drag or resize an item in the same way, and undo either.
 
 Add it to a Stet project with `stet add PATH/TO/THIS/FOLDER local/slots`.
 
@@ -30,6 +30,7 @@ fn main() {
   change = bank.preview_resize(3, width: 3)
   Console.print("Organ: {change.old_slots.start} -> {change.new_slots.start}")
   bank.apply_change(change)  // S S O O O # . P
+  bank.undo(change)  // . S S O O # . P
 }
 ```
 
@@ -62,6 +63,7 @@ Slots are numbered from 0. If you leave them out, a new item's or wall's `width`
 | `apply_change(plan)` | Lifts the item from the plan's `old_slots`, makes its `moves`, and puts the item on its `new_slots`. |
 | `drag(slot, to, prefer)`, `resize(slot, width, prefer)` | Preview and apply in one call, and return the plan. |
 | `nearest_drag_fit(slot, to, prefer)` | Returns what `nearest_fit` would from `to`, for the item on a slot, in the row without it. |
+| `undo(plan)` | Takes back a drag or a resize that was carried out, and returns the other items' moves. |
 | `get(slot)` | Returns the item on a slot, which you can change in place. |
 | `remove(slot)` | Takes out the item on a slot, and leaves a gap. |
 | `slot(slot)` | Says whether a slot is `:vacant`, or part of an `:item(span)` or a `:wall(span)`. |
@@ -82,18 +84,26 @@ ways, by these tests in order:
 3. They travel the fewest slots in total.
 4. The item reaches furthest the preferred way.
 
+**An undo** lifts the item from the plan's `new_slots`, makes the plan's moves turned around, last first,
+and puts the item on its `old_slots`. Nothing else moves, so it needn't be the latest change. It's stale
+if no item fills exactly the new slots, or exactly the slots where one of the moves ended. It's also
+stale if something is now in the way: nothing may land on an item or a wall, and only a dragged item may
+pass one, even a wall of width 0. Placing and removing have no undo.
+
 **Moves** each have a `from`, a `to` and a `width`. Make them one at a time in the order given, on a
-real shelf or a device, and no item ever lands on another. A `ChangePlan` lists only the other items'
-moves, so lift its item out before them, and put it down afterward.
+real shelf or a device, and no item ever lands on another. A `ChangePlan` or an undo lists only the
+other items' moves, so lift its item out before them, and put it down afterward.
 
 **A plan** names positions and not items. If you replace an item with another of the same width, an
-earlier plan still applies, and moves the new one.
+earlier plan still applies, and moves the new one. The same goes for an undo. The row keeps no history,
+so it's up to you to undo only what was carried out, and only once: in a full row, the same undo may
+succeed again.
 
 **A call that's refused** leaves the row as it was, and fails with the first `Refusal` here that
-applies. `apply` and `apply_change` only ever give the last, and a nearest fit needs only the slot that
-you aim at to be in the row and off a wall. `place` and `apply` don't hand back an item that they refuse.
-So if yours can't be copied, `preview` first, and `apply` before the row changes. A drag or a resize
-never copies or drops its item.
+applies. `apply`, `apply_change` and `undo` only ever give the last, and a nearest fit needs only the
+slot that you aim at to be in the row and off a wall. `place` and `apply` don't hand back an item that
+they refuse. So if yours can't be copied, `preview` first, and `apply` before the row changes. A drag, a
+resize or an undo never copies or drops its item.
 
 | Refusal | Why |
 |-|-|
@@ -103,13 +113,14 @@ never copies or drops its item.
 | `:on_wall` | The slots include a wall, or lie across one. |
 | `:on_item` | A new wall would stand on an item. Walls don't push. |
 | `:no_room` | No push clears those slots. Either the walls have too few vacancies between them, or a wide item fits on neither side, and then `nearest_fit` finds a spot that works. An item can't grow by more than the vacancies between its walls. |
-| `:stale_plan` | A preview would no longer give this plan. Preview again. |
+| `:stale_plan` | A preview would no longer give this plan. Preview again. For `undo`, an item isn't where the plan left it, or its way back is blocked. |
 
 **Speed.** Memory depends on the number of items and walls, and not on the row's size. `get` and
-`slot` are binary searches, and the other calls take at most linear time. Previewing or applying a
-push of a million items takes about 0.1 s, for a drag or a resize too. Those two take time for every
-item and wall in the row, even if nothing moves. Adding or removing an item takes time for each one to
-its right, so fill a long row from the left: 100,000 items take 0.03 s that way, and 10 s from the right.
+`slot` are binary searches, and the other calls take at most linear time, though `undo` adds a binary
+search for each move. Previewing or applying a push of a million items takes about 0.1 s, for a drag, a
+resize or an undo too. Those three take time for every item and wall in the row, even if nothing moves.
+Adding or removing an item takes time for each one to its right, so fill a long row from the left:
+100,000 items take 0.03 s that way, and 10 s from the right.
 
 ## What's proved
 
@@ -143,8 +154,16 @@ its right, so fill a long row from the left: 100,000 items take 0.03 s that way,
 - Carrying out such a plan puts the item's value on exactly the new slots, and makes just the moves that
   are listed. The other items keep their values, widths and order, none crosses a wall, and no wall
   moves. Asking for the start or the width that the item has succeeds, and changes nothing.
+- Undoing straight after `drag`, `resize` or `apply_change` succeeds, and leaves the row exactly as it
+  was, values included.
+- At any time, and for any plan, `undo` succeeds exactly when an item fills just the new slots and, once
+  it's lifted, the moves back can be made one at a time and leave the old slots clear and in the row. Each
+  of those moves has to take a different item somewhere new, from just the slots where the plan left it,
+  without landing on or passing anything. A resized item may pass nothing either.
+- An undo returns the plan's moves turned around, last first. It puts the item's value on exactly the old
+  slots, and that of each item that the plan moved where it started. No other item or wall changes.
 - A call that's refused leaves the row as it was, and gives the first refusal in the table that applies,
-  or `:stale_plan` if it's `apply` or `apply_change`.
+  or `:stale_plan` if it's `apply`, `apply_change` or `undo`.
 - A new row is empty. `get` and `slot` say what's on a slot, and `items` and `walls` list each item or
   wall once, from left to right.
 - Assigning through `get` changes only that item's value. `remove` returns what `get` would have, and
@@ -152,8 +171,8 @@ its right, so fill a long row from the left: 100,000 items take 0.03 s that way,
 - The search for a push always ends, and no call panics, unless you pass `new` a size that's negative
   or over 2^56.
 
-The claims are in slots.stet and rearrange.stet, and their terms are defined at the end of those files
-and in layout/rules.stet. Those about several calls are in proved.stet.
+The claims are in slots.stet, rearrange.stet and undo.stet, and their terms are defined at the end of
+those files and in layout/rules.stet. Those about several calls are in proved.stet.
 
 **Where the proofs stop.** Each is checked for rows of Int, of Text or of both, though the code that
 finds and makes a push never sees an item's value. They assume the standard library's claims, and that
@@ -171,11 +190,12 @@ most of the calls even so.
 - The defaults for `width` and `prefer`, apart from that of a drag's push, and the refusals' messages.
 - That a plan outlives an unrelated change, or a change of item.
 - That the moves to the left come before those to the right.
-- That a push, a fit, a drag or a resize among 100,000 items finishes within a test's time limit. Nothing
-  checks the rest of what's said under Speed.
+- That a push, a fit, a drag, a resize or an undo among 100,000 items finishes within a test's time
+  limit. Nothing checks the rest of what's said under Speed.
 
 The tests also have a model that tries every arrangement, and shares no code with the package or its
 claims. Answers and refusals are compared with it for every placement and new wall in every row of up
 to 5 slots with walls up to 2 wide, and for every placement in up to 8 slots with no walls.
 Drags and both nearest fits are compared on such rows of 5 slots and of 7, and resizes on those of 5 and
-of 8.
+of 8. Each of those drags and resizes is then undone, and every plan from a row of 5 slots is undone in
+every row of 4 or 5 with walls up to 1 wide.
