@@ -95,9 +95,9 @@ real shelf or a device, and no item ever lands on another. A `ChangePlan` or an 
 other items' moves, so lift its item out before them, and put it down afterward.
 
 **A plan** names positions and not items. If you replace an item with another of the same width, an
-earlier plan still applies, and moves the new one. The same goes for an undo. The row keeps no history,
-so it's up to you to undo only what was carried out, and only once: in a full row, the same undo may
-succeed again.
+earlier plan still applies, and moves the new one. The same goes for an undo, even if a later push is
+what put another item there. The row keeps no history, so it's up to you to undo only what was carried
+out, and only once. If a drag swapped two neighbors of the same width, a second undo swaps them again.
 
 **A call that's refused** leaves the row as it was, and fails with the first `Refusal` here that
 applies. `apply`, `apply_change` and `undo` only ever give the last, and a nearest fit needs only the
@@ -109,8 +109,8 @@ resize or an undo never copies or drops its item.
 |-|-|
 | `:no_item` | The slot that should name an item is vacant, on a wall or outside the row. |
 | `:too_narrow` | An item's width is under 1, or a wall's is under 0. |
-| `:outside_row` | The slots aren't all in the row. |
-| `:on_wall` | The slots include a wall, or lie across one. |
+| `:outside_row` | The slots aren't all in the row. A resize gives `:no_room` instead. |
+| `:on_wall` | The slots include a wall, or lie across one. A resize gives `:no_room` instead. |
 | `:on_item` | A new wall would stand on an item. Walls don't push. |
 | `:no_room` | No push clears those slots. Either the walls have too few vacancies between them, or a wide item fits on neither side, and then `nearest_fit` finds a spot that works. An item can't grow by more than the vacancies between its walls. |
 | `:stale_plan` | A preview would no longer give this plan. Preview again. For `undo`, an item isn't where the plan left it, or its way back is blocked. |
@@ -124,52 +124,67 @@ Adding or removing an item takes time for each one to its right, so fill a long 
 
 ## What's proved
 
+A *legal* push keeps the items in order, takes none across a wall, and moves no wall.
+
+**Every call**
+
 - Items and walls never overlap, or stick out of the row.
+- A call that's refused leaves the row as it was, and gives the refusal that's described under Calls.
+- The search for a push always ends, and no call panics, unless you pass `new` a size that's negative
+  or over 2^56.
+
+**Placing**
+
 - A preview's plan is for the slots that you asked for, and its moves clear them. No item is moved
   twice, or further than it has to go.
 - If you make those moves one at a time in the order given, each finds its item where it says, and no
   item lands on or passes another item or a wall.
-- `preview` and `place` succeed exactly when there's a legal way to clear the slots. No other way moves
+- `preview` and `place` succeed exactly when a legal push can clear the slots. No other legal push moves
   fewer items, or as few with more of them in the preferred direction.
 - `apply` accepts a plan exactly when a preview would give that plan now, so it accepts a fresh one.
 - `place` and `apply` make just the moves that are listed, and put the item on exactly the chosen slots.
   The other items keep their values, widths and order, none crosses a wall, and no wall moves.
-- `add_wall` builds exactly where it was asked to, unless that wall of width 0 is there already. The
-  items, their values and the other walls stay as they were.
 - `place` accepts the start that `nearest_fit` gives, which is between the same walls as your slot. No
-  start there that works is nearer, and a tie goes the way that you prefer. From a slot in the row that
-  isn't a wall, and for a width of at least 1, it's refused exactly when those walls have too few
-  vacancies between them.
-- A drag's plan has the item's old slots, and as many from the start that you asked for. What's said
-  above of a preview's moves, of when it succeeds and of the nearest fit holds for a drag, in the row
-  without the item. With no preference, its push prefers left exactly when the drag is to the right.
-- A resize's plan has the item's old slots, and the width that you asked for. Once the item is lifted,
-  its moves can be made one at a time, and clear the new slots. A shrinking item gives up slots on the
-  preferred side, and nothing moves.
-- A growing item keeps its old slots, and every item and wall stays on its own side of it. No legal way
-  to grow does better on the four tests. There's no room exactly when its walls have fewer vacancies
-  between them than it would gain, and never when there's a legal way.
+  start there that works is nearer, and a tie goes the way that you prefer. There's no room exactly when
+  those walls have fewer vacancies between them than the item's width.
+
+**Dragging and resizing**
+
+- A plan has the item's old slots, and the start or the width that you asked for. A drag keeps the width.
+- A drag's moves, refusal and nearest fit follow the rules for placing the item in the row without it.
+  With no preference, its push prefers left exactly when the drag is to the right.
+- A shrinking item gives up slots on the preferred side, and nothing moves.
+- A growing item keeps its old slots, and every item and wall stays on its own side of it. Once it's
+  lifted, the moves can be made one at a time, and clear its new slots.
+- No legal way to grow does better on the four tests of a resize. There's no room exactly when the item's
+  walls have fewer vacancies between them than it would gain, and never when there's a legal way.
 - `apply_change` accepts an earlier preview exactly when the same request would give that plan now.
   `drag` and `resize` carry out just the plan that their preview gives, or give its refusal.
-- Carrying out such a plan puts the item's value on exactly the new slots, and makes just the moves that
-  are listed. The other items keep their values, widths and order, none crosses a wall, and no wall
-  moves. Asking for the start or the width that the item has succeeds, and changes nothing.
+- Carrying out a plan puts the item's value on exactly the new slots, and makes just the moves that are
+  listed. The other items keep their values, widths and order, none crosses a wall, and no wall moves.
+- Asking for the start or the width that the item already has succeeds, and changes nothing.
+
+**Undoing**
+
 - Undoing straight after `drag`, `resize` or `apply_change` succeeds, and leaves the row exactly as it
   was, values included.
-- At any time, and for any plan, `undo` succeeds exactly when an item fills just the new slots and, once
-  it's lifted, the moves back can be made one at a time and leave the old slots clear and in the row. Each
-  of those moves has to take a different item somewhere new, from just the slots where the plan left it,
-  without landing on or passing anything. A resized item may pass nothing either.
-- An undo returns the plan's moves turned around, last first. It puts the item's value on exactly the old
-  slots, and that of each item that the plan moved where it started. No other item or wall changes.
-- A call that's refused leaves the row as it was, and gives the first refusal in the table that applies,
-  or `:stale_plan` if it's `apply`, `apply_change` or `undo`.
+- A later undo succeeds exactly when there are items just where the plan left them, and each has a clear
+  way back. None may leave the row or land on an item or a wall, and only a dragged item may pass one.
+  A hand-made plan is also refused if it moves an item twice or to where it already is, or has a width
+  of 0.
+- An undo moves the item on the plan's new slots to its old ones, and the item where each move ended to
+  where that move began. They keep their values, and no other item or wall changes. After other edits,
+  these needn't be the items that you first moved, since a plan names positions.
+- It returns the plan's moves turned around, last first.
+
+**The other calls**
+
 - A new row is empty. `get` and `slot` say what's on a slot, and `items` and `walls` list each item or
   wall once, from left to right.
+- `add_wall` builds exactly where it was asked to, and disturbs nothing. It adds no wall of width 0 at an
+  end of the row, or where there's one already.
 - Assigning through `get` changes only that item's value. `remove` returns what `get` would have, and
   takes out only that item.
-- The search for a push always ends, and no call panics, unless you pass `new` a size that's negative
-  or over 2^56.
 
 The claims are in slots.stet, rearrange.stet and undo.stet, and their terms are defined at the end of
 those files and in layout/rules.stet. Those about several calls are in proved.stet.
