@@ -41,3 +41,40 @@ Three sentences could mislead, so the README now says that:
 - a resize that's too wide for its row or its walls is `:no_room`, and never `:outside_row` or `:on_wall`,
   though those come first in the table;
 - `add_wall` adds no wall of width 0 at an end of the row.
+
+## 2027-01-08, at f938406 (a second look at the same code)
+
+**No bug found.** I looked where the review above didn't, from a project that imports the package:
+
+- 479,000 calls on 2,000 rows of 15 to 90 slots, with items placed up to 16 wide and pushes of up to 81
+  items, against a new model that finds the cheapest position for every item by dynamic programming.
+  Every answer, refusal, order of moves and value agreed.
+- In each of those rows, a stack of up to 40 drags and resizes, all undone last first and then all redone
+  by `apply_change`. That always gave back the first row, and then the last.
+- Among those calls, 63,000 to `apply`, `apply_change` and `undo` with altered plans: moves dropped,
+  repeated, shuffled or invented, and numbers slightly off or as large as 2^56. None broke a rule or panicked.
+- Emptying an item through `get`, and editing one after a push has moved it. Neither compiles.
+- Placing a row's own item in it again, undoing a plan that's kept inside the item that it moves or that
+  has been through JSON, and items with no fields.
+- A caller built for JavaScript and for WebAssembly, on rows of up to 2^53 - 1 slots. Both gave the same answers.
+
+### For the owner to decide
+
+These are new, and each follows the rules as written. The worst is first. The five above still stand.
+
+1. **Undoing two drags in the order that they were made can scramble the row.** In `abc`, drag a from 0 to 1,
+   and then from 1 to 2, which gives `bca`. Undoing the first drag isn't stale, though a has moved on. It
+   gives `cba`, so it moves c, which that drag never touched. Undoing the second then gives `cab`, and not
+   `abc`. This is like 2 above, but it needs only drags, and the caller follows the README's advice to undo
+   "only what was carried out, and only once". An app that lets users undo any earlier step has to check
+   for itself that the items are the same.
+2. **`undo` accepts a plan that no drag or resize could have given.** In `a.....`, undo a plan with old slots
+   2 to 5, new slot 0 and no moves. It gives `..aaaa`, which both moves and widens a. That matters only if
+   an app builds its own plans, or loads them from a file that could be damaged.
+3. **Filling a row from the left is slow if its walls are already there.** With a page break every 24 slots,
+   a million items take 10 s if the walls come first, 17 s if they come last, and 0.2 s if items and walls
+   are added together from the left. For 100,000 items it's 0.1 s against 0.02 s. The README's Speed
+   doesn't say that walls count too.
+4. **A row can't be saved or compared, and a wall can't be taken down.** Another project can't use `==` or
+   JSON on a `Row`, and `remove` on a wall returns none. So loading a row, or moving a shelf's divider, means
+   building a new row from `items()`, `get` and `walls()`, which is where an app would meet 3.
