@@ -1,5 +1,5 @@
 import slots { ChangePlan, Direction, Move, Refusal, Row }
-import ./model { Model, Piece, all_models }
+import ./model { Change, Model, Piece, all_models }
 
 fn row_of(model: Model) -> Row<Char> {
   var row = Row<Char>.new(model.size)
@@ -73,7 +73,7 @@ fn drag_in_both(
   slot: Int,
   to: Int,
   prefer: Direction?,
-) -> ChangePlan? {
+) -> Change? {
   next = model.dragged(slot, to, prefer) catch refusal {
     expect row.preview_drag(slot, to, prefer) fails given and given == refusal
     expect row.drag(slot, to, prefer) fails given and given == refusal
@@ -83,9 +83,10 @@ fn drag_in_both(
 
   plan = row.preview_drag(slot, to, prefer)
   expect row.drag(slot, to, prefer) == plan
+  change = model.change_from_here(plan)
   follow_plan(edit model, slot, plan)
   expect model == next and model_of(row) == model
-  plan
+  change
 }
 
 fn resize_in_both(
@@ -94,7 +95,7 @@ fn resize_in_both(
   slot: Int,
   width: Int,
   prefer: Direction,
-) -> ChangePlan? {
+) -> Change? {
   next = model.resized(slot, width, prefer) catch refusal {
     expect row.preview_resize(slot, width, prefer) fails given and given == refusal
     expect row.resize(slot, width, prefer) fails given and given == refusal
@@ -104,13 +105,21 @@ fn resize_in_both(
 
   plan = row.preview_resize(slot, width, prefer)
   expect row.resize(slot, width, prefer) == plan
+  change = model.change_from_here(plan)
   follow_plan(edit model, slot, plan)
   expect model == next and model_of(row) == model
-  plan
+  change
 }
 
-fn undo_in_both(edit row: Row<Char>, edit model: Model, plan: ChangePlan) {
-  next = model.undone(plan) catch refusal {
+fn apply_in_both(edit row: Row<Char>, edit model: Model, change: Change) {
+  expect refusal_of(() => row.apply_change(change.plan))
+    == refusal_of(() => { model = model.applied(change) })
+  expect model_of(row) == model
+}
+
+fn undo_in_both(edit row: Row<Char>, edit model: Model, change: Change) {
+  plan = change.plan
+  next = model.undone(change) catch refusal {
     expect row.undo(plan) fails given and given == refusal
     expect model_of(row) == model
     return
@@ -191,8 +200,8 @@ test "every drag in every small row, and its undo" {
     for slot in -1..=original.size {
       for to in -1..=original.size {
         var row = copy original_row, model = copy original
-        plan = drag_in_both(edit row, edit model, slot, to, prefer) else continue
-        undo_in_both(edit row, edit model, plan)
+        change = drag_in_both(edit row, edit model, slot, to, prefer) else continue
+        undo_in_both(edit row, edit model, change)
         expect model == original
       }
     }
@@ -223,8 +232,8 @@ test "every resize in every small row, and its undo" {
     for slot in -1..=original.size {
       for width in -1..=original.size + 1 {
         var row = copy original_row, model = copy original
-        plan = resize_in_both(edit row, edit model, slot, width, prefer) else continue
-        undo_in_both(edit row, edit model, plan)
+        change = resize_in_both(edit row, edit model, slot, width, prefer) else continue
+        undo_in_both(edit row, edit model, change)
         expect model == original
       }
     }
@@ -281,7 +290,7 @@ test "every small row's plans are undone in every other small row" {
     original_row = row_of(original)
     for plan in plans {
       var row = copy original_row, model = copy original
-      undo_in_both(edit row, edit model, plan)
+      undo_in_both(edit row, edit model, original.change_to_here(plan))
     }
   }
 }
@@ -293,34 +302,106 @@ type Age = Int where 0 <= it <= 3  // How many drags and resizes there have been
 type Step =
   | place(Position, Width, Direction)
   | remove(Position)
+  | rename(Position)
   | add_wall(Position, Width)
   | drag(Position, Position, Direction?)
   | resize(Position, Width, Direction)
+  | apply(Age)
   | undo(Age)
 
-test "any series of calls agrees with the model" (steps: List<Step>) {
-  var row = Row<Char>.new(12), model = Model { size: 12 }, plans = List<ChangePlan>()
-  for number, step in steps {
-    match step {
-      :place(start, width, prefer) => {
-        name = Char.of(u32('a' + number)) else panic("too many steps to name")
-        place_in_both(edit row, edit model, Piece { name, start, width }, prefer)
-      }
-      :remove(slot) => {
-        index = model.pieces.find_where(piece => piece.name != '#' and piece.overlaps(slot, 1))
-        expect row.remove(slot) == index.map(found => model.pieces.remove(found).name)
-      }
-      :add_wall(start, width) => add_wall_to_both(edit row, edit model, start, width)
-      :drag(slot, to, prefer) => {
-        plans.push(drag_in_both(edit row, edit model, slot, to, prefer) else continue)
-      }
-      :resize(slot, width, prefer) => {
-        plans.push(resize_in_both(edit row, edit model, slot, width, prefer) else continue)
-      }
-      :undo(age) =>
-        undo_in_both(edit row, edit model, plans.get(plans.size - 1 - age) else continue)
-    }
+// One row and its model, with every plan that the row has given.
+data History { row: Row<Char>, model: Model, changes: List<Change> = [], names_used: Int = 0 }
 
-    expect model_of(row) == model
+// No name is used twice, or by `all_models`.
+fn History.new_name(edit self) -> Char {
+  @names_used += 1
+  Char.of(u32('α') + u32(@names_used)) else panic("too many items to name")
+}
+
+fn History.index_on(self, slot: Int) -> Size? {
+  @model.pieces.find_where(piece => piece.name != '#' and piece.overlaps(slot, 1))
+}
+
+fn History.change_at(self, age: Age) -> Change? { @changes.get(@changes.size - 1 - age) }
+
+// Changes a value in place. It's still the item that the plans were made for.
+fn History.rename(edit self, slot: Int) {
+  index = @index_on(slot) else return
+  name = @new_name()
+  old_name = replace(edit @model.pieces[index].name, name)
+  if edit @row.get(slot) is some(value) { value = name }
+  for edit change in @changes {
+    if change.item == old_name { change.item = name }
+    change.pushed = change.pushed.map(pushed => if pushed == old_name { name } else { pushed })
+  }
+}
+
+fn History.take_step(edit self, step: Step) {
+  match step {
+    :place(start, width, prefer) => {
+      name = @new_name()
+      place_in_both(edit @row, edit @model, Piece { name, start, width }, prefer)
+    }
+    :remove(slot) => {
+      expect @row.remove(slot) == @index_on(slot).map(found => @model.pieces.remove(found).name)
+    }
+    :rename(slot) => @rename(slot)
+    :add_wall(start, width) => add_wall_to_both(edit @row, edit @model, start, width)
+    :drag(slot, to, prefer) => {
+      @changes.push(drag_in_both(edit @row, edit @model, slot, to, prefer) else return)
+    }
+    :resize(slot, width, prefer) => {
+      @changes.push(resize_in_both(edit @row, edit @model, slot, width, prefer) else return)
+    }
+    :apply(age) => apply_in_both(edit @row, edit @model, @change_at(age) else return)
+    :undo(age) => undo_in_both(edit @row, edit @model, @change_at(age) else return)
+  }
+
+  expect model_of(@row) == @model
+}
+
+test "any series of calls agrees with the model" (steps: List<Step>) {
+  var history = History { row: Row<Char>.new(12), model: Model { size: 12 } }
+  for step in steps { history.take_step(step) }
+}
+
+fn all_steps(model: Model) -> List<Step> {
+  var steps: List<Step> = [:apply(0), :undo(0)]
+  for slot in 0..model.size {
+    steps += [:remove(slot), :rename(slot), :add_wall(slot, 0), :add_wall(slot, 1)]
+    for number in 0..model.size {
+      steps += [:place(slot, number + 1, :right), :resize(slot, number + 1, :right)]
+      steps += [:drag(slot, number, :left), :drag(slot, number, :right)]
+    }
+  }
+
+  steps
+}
+
+// Takes every series of steps up to a length that starts with a drag or a resize, leaving out steps
+// that lead to no new row. After each, it offers every plan so far to `apply_change` and to `undo`.
+fn try_every_series(history: History, length: Int) {
+  for change in history.changes {
+    var applied = copy history, undone = copy history
+    apply_in_both(edit applied.row, edit applied.model, change)
+    undo_in_both(edit undone.row, edit undone.model, change)
+  }
+
+  if length == 0 { return }
+  var seen: List<Model> = [history.model]
+  for step in all_steps(history.model) {
+    var next = copy history
+    next.take_step(step)
+    if next.changes.is_empty() or seen.has(next.model) { continue }
+    seen.push(next.model)
+    try_every_series(next, length - 1)
+  }
+}
+
+test "whatever follows a drag or a resize in a small row, its plan moves only its own items" {
+  set_time_limit(120s)
+  (size, length) = each((3, 4), (4, 3))
+  for model in all_models(size, []) {
+    try_every_series(History { row: row_of(model), model }, length)
   }
 }

@@ -126,15 +126,56 @@ pub fn Model.resized(self, slot: Int, width: Int, prefer: Direction) -> Model fa
   Model { size: @size, pieces: best else fail :no_room }
 }
 
-fn Model.item_filling(self, start: Int, width: Int) -> Piece fails Refusal {
-  @pieces.first_where(piece => piece.name != '#' and piece.start == start and piece.width == width)
-    else fail :stale_plan
+// A plan, with the names of the item that it drags or resizes, and of the one that each move is for.
+pub data Change { plan: ChangePlan, item: Char, pushed: List<Char> }
+
+fn Model.name_on(self, slot: Int) -> Char {
+  @pieces.first_where(piece => piece.name != '#' and piece.overlaps(slot, 1))?.name else '.'
+}
+
+// The plan is for the items that stand where it starts.
+pub fn Model.change_from_here(self, plan: ChangePlan) -> Change {
+  pushed = plan.moves.map(move => @name_on(move.from))
+  Change { plan, item: @name_on(plan.old_slots.start), pushed }
+}
+
+// The plan is for the items that stand where it ends.
+pub fn Model.change_to_here(self, plan: ChangePlan) -> Change {
+  pushed = plan.moves.map(move => @name_on(move.to))
+  Change { plan, item: @name_on(plan.new_slots.start), pushed }
+}
+
+fn Model.find_item(self, name: Char, start: Int, width: Int) -> Piece fails Refusal {
+  @pieces.first_where(piece => piece == Piece { name, start, width }) else fail :stale_plan
+}
+
+// Each item has to be where the plan found it, and the same request has to have the same outcome.
+pub fn Model.applied(self, change: Change) -> Model fails Refusal {
+  ChangePlan { old_slots, new_slots, prefer, moves, .. } = change.plan
+  item = @find_item(change.item, old_slots.start, old_slots.width)
+  var next = Model { size: @size, pieces: @pieces.filter(piece => piece != item) }
+  for turn, move in moves {
+    pushed = @find_item(change.pushed[turn], move.from, move.width)
+    next.pieces.retain(piece => piece != pushed)
+    next.add(Piece { ..pushed, start: move.to })
+  }
+
+  next.add(Piece { ..item, start: new_slots.start, width: new_slots.width })
+  fresh = (if new_slots.width == item.width {
+    @dragged(item.start, new_slots.start, prefer)
+  } else {
+    @resized(item.start, new_slots.width, prefer)
+  }) catch _ { fail :stale_plan }
+
+  if fresh != next { fail :stale_plan }
+  next
 }
 
 // Puts everything back at once, and only then looks at whether that broke a rule.
-pub fn Model.undone(self, plan: ChangePlan) -> Model fails Refusal {
-  item = @item_filling(plan.new_slots.start, plan.new_slots.width)
-  for move in plan.moves { _ = @item_filling(move.to, move.width) }
+pub fn Model.undone(self, change: Change) -> Model fails Refusal {
+  plan = change.plan
+  item = @find_item(change.item, plan.new_slots.start, plan.new_slots.width)
+  for turn, move in plan.moves { _ = @find_item(change.pushed[turn], move.to, move.width) }
 
   restored = Piece { ..item, start: plan.old_slots.start, width: plan.old_slots.width }
   is_drag = restored.width == item.width
