@@ -16,7 +16,8 @@
    way that I asked. Distance doesn't settle the tie of a placement or a drag.
 5. I'm told that there's no room only if there's no legal way. A refusal changes nothing.
 6. Applying a preview does exactly what I was shown, or else changes nothing. It's accepted exactly when
-   the same request would give the same plan now, including a dragged or resized item's old slots.
+   the same request would give the same plan now. For a drag or a resize, that includes the item's old
+   slots, and which items they are.
 7. I can make the moves one at a time, in the order shown, and no item lands on another. For a drag, a
    resize or an undo, I lift the item first and put it down last.
 8. A wall stands where I put it, and building it disturbs nothing.
@@ -34,13 +35,16 @@
 16. An undo puts the item on the plan's old slots, and each item that the plan moved back where it
     started. Nothing else moves, so what I've done since stays as it is. I'm given the plan's moves
     turned around, last first.
-17. An undo is stale if no item fills exactly the plan's new slots, or exactly the slots where one of
-    its moves ended.
+17. Applying or undoing the plan that a row gave for a drag or a resize moves only the items that it was
+    made for. Applying it is stale unless each is where the plan found it, and undoing it is stale unless
+    each is exactly where the plan leaves it, at that width. It doesn't matter how they got there.
+18. An item stays the same item when it's pushed, dragged or resized, or its value is changed in place.
+    Items with equal values are different items, and one that's removed and placed again is a new one.
+19. Memory depends only on the items and walls that are there.
 
 ## Other rules
 - A wall may have width 0. Adding one at an end of the row, or where there's one already, succeeds and
   adds nothing.
-- Every plan names positions and not items, so it still applies if an item is replaced by one as wide.
 - A refused placement doesn't hand its item back.
 - A drag or a resize names its item by any slot that it fills, and never copies it. Any other slot is
   refused with "there's no item on that slot", before every other refusal.

@@ -86,7 +86,7 @@ ways, by these tests in order:
 
 **An undo** lifts the item from the plan's `new_slots`, makes the plan's moves turned around, last first,
 and puts the item on its `old_slots`. Nothing else moves, so it needn't be the latest change. It's stale
-if no item fills exactly the new slots, or exactly the slots where one of the moves ended. It's also
+unless each of the plan's items is exactly where the plan leaves it, at that width. It's also
 stale if something is now in the way: nothing may land on an item or a wall, and only a dragged item may
 pass one, even a wall of width 0. Placing and removing have no undo.
 
@@ -94,10 +94,21 @@ pass one, even a wall of width 0. Placing and removing have no undo.
 real shelf or a device, and no item ever lands on another. A `ChangePlan` or an undo lists only the
 other items' moves, so lift its item out before them, and put it down afterward.
 
-**A plan** names positions and not items. If you replace an item with another of the same width, an
-earlier plan still applies, and moves the new one. The same goes for an undo, even if a later push is
-what put another item there. The row keeps no history, so it's up to you to undo only what was carried
-out, and only once. If a drag swapped two neighbors of the same width, a second undo swaps them again.
+**A placement's plan** names positions and not items. If you replace an item with another of the same
+width, an earlier plan still applies, and moves the new one.
+
+**A drag's or a resize's plan** is for the very items that it was made for: the one that's dragged or
+resized, and each that it pushes. Its `item_ids` name them. Applying it is stale unless each is where the
+plan found it, and undoing it is stale unless each is where the plan leaves it. It doesn't matter how they
+got there, so you can undo after unrelated edits, and redo by applying the plan again. A double click on
+either moves nothing twice.
+
+An item stays the same item when it's pushed, dragged or resized, or its value is changed in place. Two
+items with equal values are different items, and one that's removed and placed again is a new one.
+
+A plan is only meant for the row that gave it, and for later copies of that row. Any other row, even one
+that you rebuilt to look the same, uses the same ids for other items. It can't tell that the plan isn't
+its own, and may move them.
 
 **A call that's refused** leaves the row as it was, and fails with the first `Refusal` here that
 applies. `apply`, `apply_change` and `undo` only ever give the last, and a nearest fit needs only the
@@ -131,7 +142,7 @@ A *legal* push keeps the items in order, takes none across a wall, and moves no 
 - Items and walls never overlap, or stick out of the row.
 - A call that's refused leaves the row as it was, and gives the refusal that's described under Calls.
 - The search for a push always ends, and no call panics, unless you pass `new` a size that's negative
-  or over 2^56.
+  or over 2^56, or a row runs out of ids for new items. That takes 2^63 - 1 placements.
 
 **Placing**
 
@@ -168,13 +179,12 @@ A *legal* push keeps the items in order, takes none across a wall, and moves no 
 
 - Undoing straight after `drag`, `resize` or `apply_change` succeeds, and leaves the row exactly as it
   was, values included.
-- A later undo succeeds exactly when there are items just where the plan left them, and each has a clear
+- A later undo succeeds exactly when the plan's items are just where it left them, and each has a clear
   way back. None may leave the row or land on an item or a wall, and only a dragged item may pass one.
   A hand-made plan is also refused if it moves an item twice or to where it already is, or has a width
   of 0.
 - An undo moves the item on the plan's new slots to its old ones, and the item where each move ended to
-  where that move began. They keep their values, and no other item or wall changes. After other edits,
-  these needn't be the items that you first moved, since a plan names positions.
+  where that move began. They keep their values, and no other item or wall changes.
 - It returns the plan's moves turned around, last first.
 
 **The other calls**
@@ -195,15 +205,16 @@ memory doesn't run out. The claims use the code's own `end()`, which is `start +
 
 `stet add` reports unproved guards in this package. The claims rule them out, but a program's release
 only proves the claims that it needs. To have it do so for your own type of item, write
-`claim never panics` in your function that makes the calls. The stricter `must not panic` rejects
-most of the calls even so.
+`claim never panics` in your function that makes the calls. If it places items, write
+`claim never panics except [slots.out_of_ids]`. The stricter `must not panic` rejects most of the calls
+even so.
 
 ## What's only tested
 
 - That a program in another project can be released, with the example above or with every call on six
   kinds of item.
 - The defaults for `width` and `prefer`, apart from that of a drag's push, and the refusals' messages.
-- That a plan outlives an unrelated change, or a change of item.
+- That a plan outlives an unrelated change, and that a placement's outlives a change of item.
 - That the moves to the left come before those to the right.
 - That a push, a fit, a drag, a resize or an undo among 100,000 items finishes within a test's time
   limit. Nothing checks the rest of what's said under Speed.

@@ -5,7 +5,16 @@ part of slots
 
 // What it takes to give an item new slots. If it's lifted out, the other items' moves are made one
 // at a time in this order, and it's then put down, nothing ever lands on anything.
-pub data ChangePlan { old_slots: Span, new_slots: Span, prefer: Direction, moves: List<Move> }
+// It's only meant for the row that gave it, and for later copies of that row.
+pub data ChangePlan {
+  old_slots: Span,
+  new_slots: Span,
+  prefer: Direction,
+  moves: List<Move>,
+  // The item that's dragged or resized, and then the one that each move is for. A plan that names
+  // no items is stale.
+  item_ids: List<ItemId> = [],
+}
 
 // Works out how to make the item that fills `slot` start at `to`, which may be beyond other items
 // and walls. With no preference, a tie sends the others back toward where it came from.
@@ -59,6 +68,7 @@ pub fn Row.preview_drag(self, slot: Int, to: Int, prefer: Direction? = none) -> 
     new_slots,
     prefer: way,
     moves: list_moves(others, new_slots, push),
+    item_ids: @list_ids(index, push),
   }
 
   proof push_proofs.push_makes_room(others, new_slots, push, plan.moves)
@@ -126,14 +136,22 @@ pub fn Row.preview_resize(self, slot: Int, width: Int, prefer: Direction = :righ
   others = lifted(@blocks, index)
   proof fit_proofs.lifting_frees_its_slots(@blocks, index, @size)
   Landing { spot, push } = find_resize(others, old_slots, index, width, prefer)
-  plan = ChangePlan { old_slots, new_slots: spot, prefer, moves: list_moves(others, spot, push) }
+  plan = ChangePlan {
+    old_slots,
+    new_slots: spot,
+    prefer,
+    moves: list_moves(others, spot, push),
+    item_ids: @list_ids(index, push),
+  }
+
   proof push_proofs.push_makes_room(others, spot, push, plan.moves)
   proof turn_proofs.moves_work_in_turn(others, spot, push, plan.moves)
   prove push_proofs.is_outcome(others, after_moves(others, plan.moves), spot, push)
   plan
 }
 
-// Carries out a plan. It fails with :stale_plan unless a preview would give the same plan now.
+// Carries out a plan. It fails with :stale_plan unless a preview would give the same plan now, for
+// the very same items.
 pub fn Row.apply_change(edit self, plan: ChangePlan) fails Refusal {
   claim never panics
 
@@ -150,11 +168,12 @@ pub fn Row.apply_change(edit self, plan: ChangePlan) fails Refusal {
   var blocks = lifted(@blocks, index)
   Landing { spot, push } = find_again(blocks, index, plan) catch _ { fail :stale_plan }
   if spot != plan.new_slots or list_moves(blocks, spot, push) != plan.moves { fail :stale_plan }
+  if @list_ids(index, push) != plan.item_ids { fail :stale_plan }
 
   push_and_insert(edit blocks, spot, push)
   @blocks = blocks
-  value = @values.remove(index)
-  @values.insert(push.split, value)
+  entry = @entries.remove(index)
+  @entries.insert(push.split, entry)
 
   spec others = (old @blocks).without(index)
   proof push_proofs.push_makes_room(others, spot, push, plan.moves)
@@ -250,6 +269,23 @@ fn Row.item_on(self, slot: Int) -> Size? {
   if @blocks[index].is_wall { none } else { index }
 }
 
+// Says whether this very item fills exactly these slots.
+fn Row.has_item(self, id: ItemId, slots: Span) -> Bool {
+  index = @item_on(slots.start) else return false
+  @blocks[index].span() == slots and @id_at(index) == id
+}
+
+// The ids of the item at `index`, and then of those that a push moves once it's lifted, in turn.
+fn Row.list_ids(self, index: Size, push: Push) -> List<ItemId> {
+  List.filled_by(1 + push.count(), n => {
+    if n == 0 { return @id_at(index) }
+    among_others = mover(push, n - 1)
+    @id_at(if among_others < index { among_others } else { among_others + 1 })
+  })
+}
+
+fn Row.id_at(self, index: Int) -> ItemId { @entries[index]?.id else panic("only an item is moved") }
+
 // The blocks that are left when one is lifted out.
 fn lifted(blocks: [Block], index: Size) -> List<Block> {
   proved require is_layout(blocks) and index < blocks.size and not blocks[index].is_wall
@@ -323,7 +359,17 @@ fn find_again(others: [Block], index: Size, plan: ChangePlan) -> Landing fails R
 spec fn Row.can_follow(self, slot: Int, plan: ChangePlan) -> Bool {
   item = @item_on(slot) else return false
   plan.old_slots == @blocks[item].span()
+    and @is_as_found(plan)
     and make_room(@blocks.without(item), plan.moves, plan.new_slots)
+}
+
+// Each of the plan's items is where the plan found it.
+spec fn Row.is_as_found(self, plan: ChangePlan) -> Bool {
+  plan.item_ids.size == 1 + plan.moves.size
+    and @has_item(plan.item_ids[0], plan.old_slots)
+    and every turn, move in plan.moves {
+      @has_item(plan.item_ids[1 + turn], Span { start: move.from, width: move.width })
+    }
 }
 
 // The preview of the request that a plan was made for. Only claims call this.
@@ -346,6 +392,6 @@ spec fn Row.is_after_changing(self, before: Row<T>, plan: ChangePlan) -> Bool {
     and @blocks[to].span() == plan.new_slots
     and (plan.new_slots.width == plan.old_slots.width or to == from)
     and @blocks.without(to) == after_moves(before.blocks.without(from), plan.moves)
-    and identical(@values[to], before.values[from])
-    and identical(@values.without(to), before.values.without(from))
+    and identical(@entries[to], before.entries[from])
+    and identical(@entries.without(to), before.entries.without(from))
 }

@@ -12,7 +12,7 @@ import ./layout/given_move_proofs
 import ./layout/given_moves { make_moves, turned_around }
 import ./layout/growth { Landing, best_growth }
 import ./layout/growth_proofs
-import ./layout/moves { list_moves, push_and_insert }
+import ./layout/moves { list_moves, mover, push_and_insert }
 import ./layout/push_proofs
 import ./layout/rules {
   after_moves, can_each_be_made_once, splits_at, takes_back, can_clear, grows_as_well, includes,
@@ -35,6 +35,9 @@ pub type Direction = geometry.Direction
 // The item that starts at slot `from`, and is `width` slots wide, will start at slot `to`.
 pub type Move = geometry.Move
 
+// Tells an item from every other that its row has ever held, whatever their values are.
+pub type ItemId = Int
+
 // What it takes to put an item on a spot. If the moves are made one at a time, in this order, no
 // item ever lands on another.
 pub data Plan { spot: Span, prefer: Direction, moves: List<Move> }
@@ -56,19 +59,23 @@ pub Refusal is Shown {
   }
 }
 
+type Entry<T: Owned> { id: ItemId, value: T }
+
 // Slots that are numbered from 0, each of which is vacant or part of an item or a wall.
 pub type Row<T: Owned> {
   pub readonly size: Size,
   // From left to right. The first and last are walls of width 0, which stand for the row's ends.
   blocks: List<Block>,
-  // The value of each block, which is none for a wall.
-  values: List<T?>,
+  // What each block holds, which is none for a wall.
+  entries: List<Entry<T>?>,
+  // This only goes up, so that a removed item's id is never given to another.
+  next_id: ItemId = 0,
 }
   // Nothing overlaps, and nothing sticks out of the row.
   claim is_layout(@blocks) and @blocks[0].end() == 0
   claim @blocks[@blocks.size - 1].start == @size and @blocks[@blocks.size - 1].width == 0
-  claim @values.size == @blocks.size
-  claim every i, block in @blocks { block.is_wall == (@values[i] is none) }
+  claim @entries.size == @blocks.size
+  claim every i, block in @blocks { block.is_wall == (@entries[i] is none) }
 
 // Makes a row of vacant slots.
 pub fn Row.new(size: Size) -> Row<T> {
@@ -76,7 +83,7 @@ pub fn Row.new(size: Size) -> Row<T> {
   claim result.size == size and result.items().is_empty() and result.walls().is_empty()
 
   left_end = Block { start: 0, width: 0, is_wall: true }
-  Row { size, blocks: [left_end, Block { ..left_end, start: size }], values: [none, none] }
+  Row { size, blocks: [left_end, Block { ..left_end, start: size }], entries: [none, none] }
 }
 
 // Builds a wall on vacant slots. A wall of width 0 fills none, and stands just before slot `at`.
@@ -99,7 +106,7 @@ pub fn Row.add_wall(edit self, at: Int, width: Int = 1) fails Refusal {
   if @blocks[run.low - 1].span() == spot { return }  // This wall of width 0 is already there.
 
   @blocks.insert(run.low, Block { start: spot.start, width: spot.width, is_wall: true })
-  @values.insert(run.low, none)
+  @entries.insert(run.low, none)
 }
 
 // Works out how to clear the `width` slots that start with `at`, by moving the fewest items.
@@ -139,7 +146,7 @@ pub fn Row.preview(self, at: Int, width: Int = 1, prefer: Direction = :right) ->
 // Makes a plan's moves, and puts an item on its spot. It fails with :stale_plan unless a preview
 // would give the same plan now.
 pub fn Row.apply(edit self, plan: Plan, take value: T) fails Refusal {
-  claim never panics
+  claim never panics except [out_of_ids]
 
   // A plan is accepted exactly when a preview would give it now.
   claim if (old self).preview(plan.spot.start, plan.spot.width, plan.prefer) returns fresh {
@@ -155,12 +162,18 @@ pub fn Row.apply(edit self, plan: Plan, take value: T) fails Refusal {
   push = find_push(@blocks, plan.spot, plan.prefer) catch _ { fail :stale_plan }
   if list_moves(@blocks, plan.spot, push) != plan.moves { fail :stale_plan }
 
+  id = @next_id
+  @next_id = id.checked_add(1) else out_of_ids()
   push_and_insert(edit @blocks, plan.spot, push)
-  @values.insert(push.split, some(value))
+  @entries.insert(push.split, Entry { id, value })
 
   proof push_proofs.push_makes_room(old @blocks, plan.spot, push, plan.moves)
   proof turn_proofs.moves_work_in_turn(old @blocks, plan.spot, push, plan.moves)
 }
+
+// A row gets here after 2^63 - 1 placements. It's public so that a caller's `claim never panics`
+// can list it as an exception.
+pub fn out_of_ids() -> never { panic("the row has run out of item ids") }
 
 // Previews and applies in one call, and returns the moves that it made.
 pub fn Row.place(
@@ -170,7 +183,7 @@ pub fn Row.place(
   width: Int = 1,
   prefer: Direction = :right,
 ) -> ignorable List<Move> fails Refusal {
-  claim never panics
+  claim never panics except [out_of_ids]
   claim if fails { identical(self, old self) }
   claim if succeeds {
     @is_after_placing(old self, old value, Span { start: at, width }, result)
@@ -233,28 +246,29 @@ pub fn Row.remove(edit self, slot: Int) -> T? {
   claim if result is not none {
     covering(old @blocks, slot) is some(gone)
       and @blocks == (old @blocks).without(gone)
-      and identical(@values, (old @values).without(gone))
+      and identical(@entries, (old @entries).without(gone))
   }
 
   index = try covering(@blocks, slot)
   if @blocks[index].is_wall { return none }
   @blocks.remove(index)
-  @values.remove(index)
+  Entry { value, .. } = try @entries.remove(index)
+  value
 }
 
 // Returns the item that fills a slot, if one does. `if edit row.get(slot) is some(item)` changes it
 // in place.
 pub fn Row.get(self, slot: Int) -> edit T? {
   index = try covering(@blocks, slot)
-  edit value = @values.get(index) else panic("every block has an entry in values")
-  try value
+  edit entry = @entries.get(index) else panic("every block has an entry")
+  (try entry).value
 }
 
 // These are the claims of `get`, which can't have its own because it returns a place.
 pub proof fn get_finds_the_value(row: Row<Int>, slot: Int) {
   claim if is_vacant(row.blocks, slot) { row.get(slot) is none }
   claim every i, block in row.blocks {
-    if block.start <= slot < block.end() { identical(row.get(slot), row.values[i]) }
+    if block.start <= slot < block.end() { identical(row.get(slot), row.entries[i]?.value) }
   }
 }
 
@@ -340,7 +354,7 @@ spec fn Row.is_after_walling(self, before: Row<T>, spot: Span) -> Bool {
   @size == before.size and any index in 0..@blocks.size {
     @blocks[index] == wall
       and @blocks.without(index) == before.blocks
-      and identical(@values.without(index), before.values)
+      and identical(@entries.without(index), before.entries)
   }
 }
 
@@ -349,8 +363,10 @@ spec fn Row.is_after_walling(self, before: Row<T>, spot: Span) -> Bool {
 spec fn Row.is_after_placing(self, before: Row<T>, value: T, spot: Span, made: [Move]) -> Bool {
   index = covering(@blocks, spot.start) else return false
   @blocks[index].span() == spot
-    and identical(@values[index], some(value))
-    and identical(@values.without(index), before.values)
+    and @entries[index] is some(entry)
+    and identical(entry.value, value)
+    and entry.id == before.next_id
+    and identical(@entries.without(index), before.entries)
     and @blocks.without(index) == after_moves(before.blocks, made)
     and make_room(before.blocks, made, spot)
 }

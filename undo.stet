@@ -3,7 +3,7 @@
 part of slots
 
 // Undoes a plan that was carried out, which needn't be the latest, and returns the other items'
-// moves. It fails with :stale_plan unless there are items where the plan left them, and each has a
+// moves. It fails with :stale_plan unless its very items are where it left them, and each has a
 // clear way back.
 pub fn Row.undo(edit self, plan: ChangePlan) -> ignorable List<Move> fails Refusal {
   claim never panics
@@ -26,7 +26,7 @@ pub fn Row.undo(edit self, plan: ChangePlan) -> ignorable List<Move> fails Refus
   }
 
   index = @item_on(plan.new_slots.start) else fail :stale_plan
-  if @blocks[index].span() != plan.new_slots { fail :stale_plan }
+  if not @is_as_left(plan) { fail :stale_plan }
 
   moves = turned_around(plan.moves)
   var blocks = make_moves(lifted(@blocks, index), moves) else fail :stale_plan
@@ -41,19 +41,28 @@ pub fn Row.undo(edit self, plan: ChangePlan) -> ignorable List<Move> fails Refus
 
   blocks.insert(run.low, Block { start: spot.start, width: spot.width, is_wall: false })
   @blocks = blocks
-  value = @values.remove(index)
-  @values.insert(run.low, value)
+  entry = @entries.remove(index)
+  @entries.insert(run.low, entry)
   moves
 }
 
-// An item fills exactly the plan's new slots. Once it's lifted, the moves back can be made, and
-// leave its old slots clear. If it was resized, every item and wall is still on its own side of
+// Says whether each of the plan's items is exactly where the plan leaves it.
+fn Row.is_as_left(self, plan: ChangePlan) -> Bool {
+  plan.item_ids.size == 1 + plan.moves.size
+    and @has_item(plan.item_ids[0], plan.new_slots)
+    and every turn, move in plan.moves {
+      @has_item(plan.item_ids[1 + turn], Span { start: move.to, width: move.width })
+    }
+}
+
+// The plan's items are where it left them. Once the first is lifted, the moves back can be made,
+// and leave its old slots clear. If it was resized, every item and wall is still on its own side of
 // those.
 spec fn Row.can_undo(self, plan: ChangePlan, back: [Move]) -> Bool {
   item = @item_on(plan.new_slots.start) else return false
   rest = @blocks.without(item)
   after = after_moves(rest, back)
-  @blocks[item].span() == plan.new_slots
+  @is_as_left(plan)
     and can_each_be_made_once(rest, back)
     and plan.old_slots.width > 0
     and plan.old_slots.end() <= @size
@@ -69,8 +78,8 @@ spec fn Row.is_after_undoing(self, before: Row<T>, plan: ChangePlan, back: [Move
   @size == before.size
     and @blocks[to].span() == plan.old_slots
     and @blocks.without(to) == after_moves(before.blocks.without(from), back)
-    and identical(@values[to], before.values[from])
-    and identical(@values.without(to), before.values.without(from))
+    and identical(@entries[to], before.entries[from])
+    and identical(@entries.without(to), before.entries.without(from))
 }
 
 // Each item that the plan moved is back where it started, and those that it doesn't name have
@@ -79,18 +88,18 @@ spec fn Row.has_each_in_place(self, before: Row<T>, plan: ChangePlan) -> Bool {
   (every move in plan.moves {
     any i in 0..before.blocks.size {
       before.blocks[i] == Block { start: move.to, width: move.width, is_wall: false }
-        and @holds(Block { ..before.blocks[i], start: move.from }, before.values[i])
+        and @holds(Block { ..before.blocks[i], start: move.from }, before.entries[i])
     }
   })
     and every i, block in before.blocks {
       if block.span() != plan.new_slots and every move in plan.moves { move.to != block.start } {
-        @holds(block, before.values[i])
+        @holds(block, before.entries[i])
       }
     }
 }
 
-spec fn Row.holds(self, block: Block, value: T?) -> Bool {
-  any i in 0..@blocks.size { @blocks[i] == block and identical(@values[i], value) }
+spec fn Row.holds(self, block: Block, entry: Entry<T>?) -> Bool {
+  any i in 0..@blocks.size { @blocks[i] == block and identical(@entries[i], entry) }
 }
 
 proof fn each_is_in_place<T: Owned>(before: Row<T>, row: Row<T>, plan: ChangePlan, back: [Move]) {
@@ -107,7 +116,7 @@ proof fn each_is_in_place<T: Owned>(before: Row<T>, row: Row<T>, plan: ChangePla
     target = if i < to { i } else { i + 1 }
     before.blocks[source] == rest[i]
       and row.blocks[target] == after[i]
-      and identical(row.values[target], before.values[source])
+      and identical(row.entries[target], before.entries[source])
   }
 
   prove every turn in 0..plan.moves.size {
@@ -116,7 +125,7 @@ proof fn each_is_in_place<T: Owned>(before: Row<T>, row: Row<T>, plan: ChangePla
 
   prove every i, block in before.blocks {
     if i != from and every move in plan.moves { move.to != block.start } {
-      row.holds(block, before.values[i])
+      row.holds(block, before.entries[i])
     }
   } by {
     among_rest = if i < from { i } else { i - 1 }

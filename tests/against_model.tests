@@ -1,5 +1,6 @@
 import slots { ChangePlan, Direction, Move, Refusal, Row }
 import ./model { Change, Model, Piece, all_models }
+import ./pictures { ending_in, starting_in }
 
 fn row_of(model: Model) -> Row<Char> {
   var row = Row<Char>.new(model.size)
@@ -243,8 +244,9 @@ test "every resize in every small row, and its undo" {
 // `ask` previews a request. The plan that it gets from each row is offered to each row.
 fn swap_plans(rows: [Row<Char>], ask: fn(Row<Char>) -> ChangePlan fails Refusal) {
   plans = rows.map(row => some(ask(row)) catch _ { none })
-  for plan in plans.filter_map(offered => offered) {
+  for offered in plans.filter_map(given => given) {
     for number, original in rows {
+      plan = starting_in(original, offered)
       var row = copy original, model = model_of(original)
       if plans[number] == plan {
         row.apply_change(plan)
@@ -290,7 +292,7 @@ test "every small row's plans are undone in every other small row" {
     original_row = row_of(original)
     for plan in plans {
       var row = copy original_row, model = copy original
-      undo_in_both(edit row, edit model, original.change_to_here(plan))
+      undo_in_both(edit row, edit model, original.change_to_here(ending_in(row, plan)))
     }
   }
 }

@@ -1,5 +1,5 @@
 import slots { ChangePlan, Row, Span }
-import ./pictures { picture_of, row_of }
+import ./pictures { picture_of, row_of, starting_in }
 
 test "a drag's plan outlives a change that doesn't affect it" {
   var row = row_of("ab...")
@@ -9,7 +9,7 @@ test "a drag's plan outlives a change that doesn't affect it" {
   expect picture_of(row) == "ba..c"
 }
 
-test "a drag's plan is stale once its item is removed, until one as wide takes its place" {
+test "a drag's plan is stale once its item is removed, even if one as wide takes its place" {
   var row = row_of("a....")
   plan = row.preview_drag(0, 3)
   _ = row.remove(0)
@@ -17,15 +17,15 @@ test "a drag's plan is stale once its item is removed, until one as wide takes i
   expect picture_of(row) == "....."
 
   row.place('b', 0)
-  row.apply_change(plan)
-  expect picture_of(row) == "...b."
+  expect row.apply_change(plan) fails :stale_plan
+  expect picture_of(row) == "b...."
 }
 
 test "a drag's plan is stale once the old slots or the moves differ, or there's no room" {
   plan = row_of(".a.b.").preview_drag(1, 3)
   picture = each("AA.b.", ".#.b.", ".a...", ".acb.", ".a.|b.", ".a.|b|.", ".a.#.", ".a.", "")
   var row = row_of(picture)
-  expect row.apply_change(plan) fails :stale_plan
+  expect row.apply_change(starting_in(row, plan)) fails :stale_plan
   expect picture_of(row) == picture
 }
 
@@ -56,7 +56,7 @@ test "a drag's plan is stale once its item is resized" {
 test "a resize's plan is stale once there's a better way, even if its own would still work" {
   plan = row_of("..ab").preview_resize(2, 2)
   var row = row_of("..a.")
-  expect row.apply_change(plan) fails :stale_plan
+  expect row.apply_change(starting_in(row, plan)) fails :stale_plan
   expect picture_of(row) == "..a."
 }
 

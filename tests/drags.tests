@@ -44,6 +44,7 @@ test "a dragged item passes a wall" {
     new_slots: Span { start: 4, width: 2 },
     prefer: :left,
     moves: [Move { from: 5, to: 7, width: 1 }, Move { from: 4, to: 6, width: 1 }],
+    item_ids: [0, 2, 1],
   }
 
   row.apply_change(plan)

@@ -126,7 +126,8 @@ pub fn Model.resized(self, slot: Int, width: Int, prefer: Direction) -> Model fa
   Model { size: @size, pieces: best else fail :no_room }
 }
 
-// A plan, with the names of the item that it drags or resizes, and of the one that each move is for.
+// A plan, with the names of the item that it drags or resizes, and of the one that each move is
+// for.
 pub data Change { plan: ChangePlan, item: Char, pushed: List<Char> }
 
 fn Model.name_on(self, slot: Int) -> Char {
@@ -165,7 +166,9 @@ pub fn Model.applied(self, change: Change) -> Model fails Refusal {
     @dragged(item.start, new_slots.start, prefer)
   } else {
     @resized(item.start, new_slots.width, prefer)
-  }) catch _ { fail :stale_plan }
+  }) catch _ {
+    fail :stale_plan
+  }
 
   if fresh != next { fail :stale_plan }
   next

@@ -1,5 +1,5 @@
 // The plan of a drag or a resize is for the very items that it was made for.
-import slots { Row }
+import slots { ChangePlan, Row }
 import ./pictures { picture_of, row_of }
 
 fn replace_item(edit row: Row<Char>, slot: Int, name: Char) {
@@ -102,4 +102,15 @@ test "a plan works in a later copy of its row, which tells new items from old on
 
   replace_item(edit later, 0, 'a')
   expect later.apply_change(plan) fails :stale_plan
+}
+
+test "a plan is stale if its ids are missing, left over or in another order" {
+  var row = row_of("abc")
+  plan = row.preview_drag(0, 2)
+  ids = plan.item_ids
+  item_ids = each<List<Int>>([], [ids[0]], ids + [ids[0]], ids.reversed(), [ids[0], ids[2], ids[1]])
+  expect row.apply_change(ChangePlan { ..plan, item_ids }) fails :stale_plan
+  row.apply_change(plan)
+  expect row.undo(ChangePlan { ..plan, item_ids }) fails :stale_plan
+  expect picture_of(row) == "bca"
 }

@@ -1,11 +1,11 @@
 import slots { ChangePlan, Move, Row, Span }
-import ./pictures { picture_of, row_of }
+import ./pictures { ending_in, picture_of, row_of }
 
 fn steps(moves: [Move]) -> List<(Int, Int)> { moves.map(move => (move.from, move.to)) }
 
 fn expect_stale(picture: Str, plan: ChangePlan) {
   var row = row_of(picture)
-  expect row.undo(plan) fails :stale_plan
+  expect row.undo(ending_in(row, plan)) fails :stale_plan
   expect picture_of(row) == picture
 }
 
@@ -72,16 +72,15 @@ test "an undo is stale once its item is resized" {
   expect picture_of(row) == "...aa"
 }
 
-test "an undo is stale once its item is removed, until one as wide takes its place" {
+test "an undo is stale once its item is removed, even if one as wide takes its place" {
   var row = row_of("a....")
   plan = row.drag(0, 3)
   _ = row.remove(3)
   expect row.undo(plan) fails :stale_plan
 
   row.place('c', 3)
-  row.undo(plan)
-  expect picture_of(row) == "c...."
   expect row.undo(plan) fails :stale_plan
+  expect picture_of(row) == "...c."
 }
 
 test "undoing a drag that went nowhere changes nothing" {
