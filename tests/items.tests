@@ -62,7 +62,7 @@ test "each refusal has its own message" {
     "on_wall: a wall is in the way",
     "on_item: an item is in the way",
     "no_room: no push can clear those slots",
-    "stale_plan: the row has changed since the preview",
+    "stale_plan: the plan doesn't match the row",
     "no_item: there's no item on that slot",
   ]
 }

@@ -1,0 +1,83 @@
+// An undo whose items are where the plan left them says what's in their way back.
+import slots { ChangePlan, Row }
+import ./pictures { picture_of, row_of }
+
+// Returns the message of an undo that has to be refused, and to change nothing.
+fn refusal_of_undo(edit row: Row<Char>, plan: ChangePlan) -> Text {
+  picture = picture_of(row)
+  row.undo(plan) catch refusal {
+    expect picture_of(row) == picture
+    return "{refusal}"
+  }
+
+  panic("the undo wasn't refused")
+}
+
+test "an item on a dragged item's old slots is in the way, until it's moved" {
+  var row = row_of("a....")
+  plan = row.drag(0, 3)
+  row.place('c', 0)
+  expect refusal_of_undo(edit row, plan) == "an item is in the way"
+
+  row.drag(0, 1)
+  row.undo(plan)
+  expect picture_of(row) == "ac..."
+}
+
+test "a wall that a pushed item would cross is in the way" {
+  var row = row_of("ab.")
+  plan = row.drag(0, 1, :right)
+  row.add_wall(2, 0)
+  expect refusal_of_undo(edit row, plan) == "a wall is in the way"
+}
+
+test "a wall is named before an item, and a stale plan before either" {
+  var row = row_of("aaab")
+  plan = row.resize(0, 1)
+  row.place('c', 1)
+  expect picture_of(row) == "ac.b"
+  expect refusal_of_undo(edit row, plan) == "an item is in the way"
+
+  row.add_wall(2)
+  expect picture_of(row) == "ac#b"
+  expect refusal_of_undo(edit row, plan) == "a wall is in the way"
+
+  _ = row.remove(0)
+  expect refusal_of_undo(edit row, plan) == "the plan doesn't match the row"
+}
+
+test "a wall is named even if the undo would meet an item first" {
+  var row = row_of("BBB...a")
+  plan = row.drag(6, 2, :right)
+  row.place('c', 1)
+  row.add_wall(each(0, 6))
+  expect refusal_of_undo(edit row, plan) == "a wall is in the way"
+}
+
+test "a wall that only a dragged item would pass isn't in the way" {
+  var row = row_of("a....")
+  plan = row.drag(0, 3)
+  row.place('c', 0)
+  row.add_wall(1, each(0, 1))
+  expect refusal_of_undo(edit row, plan) == "an item is in the way"
+}
+
+test "a second undo doesn't mention a preview" {
+  var row = row_of("abc")
+  plan = row.drag(0, 2)
+  row.undo(plan)
+  expect refusal_of_undo(edit row, plan) == "the plan doesn't match the row"
+}
+
+// Each item's way back passes where all the others stand, so looking along each would never finish.
+test "an undo of very many long moves finds what's in the way" {
+  count = 100_000
+  var row = Row<Char>.new(3 * count)
+  for slot in 0..count { row.place('b', slot) }
+  row.place('A', 2 * count, count)
+  plan = row.drag(2 * count, 0)
+  row.place('c', 2 * count)
+  expect row.undo(plan) fails :on_item
+  row.add_wall(2 * count + 1)
+  expect row.undo(plan) fails :on_wall
+}
