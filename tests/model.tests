@@ -174,12 +174,23 @@ pub fn Model.applied(self, change: Change) -> Model fails Refusal {
   next
 }
 
-// Puts everything back at once, and only then looks at whether that broke a rule.
+// A wall is to blame if some item couldn't go back even if it were the only one in the row.
 pub fn Model.undone(self, change: Change) -> Model fails Refusal {
   plan = change.plan
   item = @find_item(change.item, plan.new_slots.start, plan.new_slots.width)
   for turn, move in plan.moves { _ = @find_item(change.pushed[turn], move.to, move.width) }
+  if plan.old_slots.start + plan.old_slots.width > @size { fail :stale_plan }
 
+  for name in [item.name] + change.pushed {
+    alone = Model { size: @size, pieces: @pieces.filter(p => p.name == '#' or p.name == name) }
+    if alone.put_back(item, plan) is none { fail :on_wall }
+  }
+
+  @put_back(item, plan) else fail :on_item
+}
+
+// Puts everything back at once, and only then looks at whether that broke a rule.
+fn Model.put_back(self, item: Piece, plan: ChangePlan) -> Model? {
   restored = Piece { ..item, start: plan.old_slots.start, width: plan.old_slots.width }
   is_drag = restored.width == item.width
 
@@ -192,17 +203,16 @@ pub fn Model.undone(self, change: Change) -> Model fails Refusal {
 
   var next = Model { size: @size }
   for piece in in_order {
-    if piece.start < end_of(next.pieces) { fail :stale_plan }
+    if piece.start < end_of(next.pieces) { return none }
     next.pieces.push(piece)
   }
 
-  if is_drag {
-    if next.pieces.any(piece => piece.overlaps(restored.start, restored.width)) { fail :stale_plan }
+  if is_drag and @pieces.has(item) {
+    if next.pieces.any(piece => piece.overlaps(restored.start, restored.width)) { return none }
     next.add(restored)
   }
 
-  if end_of(next.pieces) > @size { fail :stale_plan }
-  next
+  if end_of(next.pieces) > @size { none } else { next }
 }
 
 // Every row of a size, whose walls have the given widths.
