@@ -1,11 +1,7 @@
 # Notes
 
 ## Open questions
-- **What should an undo do when a later edit is in its way?** The ticket doesn't say. In `a....`, drag
-  slot 0 to 3 and place c on slot 0: undoing the drag would put a on c. In `ab.`, drag slot 0 to 1
-  preferring right, and build a wall of width 0 before slot 2: undoing would take b across it. Rules 1,
-  2 and 11 forbid those, and nothing else may move, so here the undo is refused as stale. It could
-  say "an item is in the way" or "a wall is in the way" instead.
+None.
 
 ## Rules that must always hold
 1. Nothing overlaps, and nothing sticks out of the row.
@@ -52,5 +48,7 @@
 - With no preference stated, a tie between pushes goes left for a drag to the right, and otherwise right.
 - With no preference stated, a tie in a drag's nearest fit goes right, whichever way the drag is.
 - An undo is one call, with no preview, and never copies an item. Placing and removing have no undo.
-- An undo is also stale if an item would land on another item or a wall, or outside the row, or would
-  pass one against rule 11.
+- An undo is blocked if an item would land on another item or a wall, or would pass one against rule 11.
+  So a wall that only a dragged item would pass isn't in the way.
+- An undo of an altered plan is stale if its old slots are empty or outside the row. An end of the row
+  counts as a wall in a move's way, and any other move that can't be made counts as blocked by an item.

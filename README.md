@@ -86,9 +86,10 @@ ways, by these tests in order:
 
 **An undo** lifts the item from the plan's `new_slots`, makes the plan's moves turned around, last first,
 and puts the item on its `old_slots`. Nothing else moves, so it needn't be the latest change. It's stale
-unless each of the plan's items is exactly where the plan leaves it, at that width. It's also
-stale if something is now in the way: nothing may land on an item or a wall, and only a dragged item may
-pass one, even a wall of width 0. Placing and removing have no undo.
+unless each of the plan's items is exactly where the plan leaves it, at that width. Otherwise it's blocked
+if something is now in the way: nothing may land on an item or a wall, and only a dragged item may pass
+one, even a wall of width 0. The refusal is `:on_wall` if a wall blocks any item's way back, and
+`:on_item` if only items do. Placing and removing have no undo.
 
 **Moves** each have a `from`, a `to` and a `width`. Make them one at a time in the order given, on a
 real shelf or a device, and no item ever lands on another. A `ChangePlan` or an undo lists only the
@@ -111,20 +112,20 @@ that you rebuilt to look the same, uses the same ids for other items. It can't t
 its own, and may move them.
 
 **A call that's refused** leaves the row as it was, and fails with the first `Refusal` here that
-applies. `apply`, `apply_change` and `undo` only ever give the last, and a nearest fit needs only the
-slot that you aim at to be in the row and off a wall. `place` and `apply` don't hand back an item that
-they refuse. So if yours can't be copied, `preview` first, and `apply` before the row changes. A drag, a
-resize or an undo never copies or drops its item.
+applies. `apply` and `apply_change` only ever give the last, and `undo` checks for that first. A nearest
+fit needs only the slot that you aim at to be in the row and off a wall. `place` and `apply` don't hand
+back an item that they refuse. So if yours can't be copied, `preview` first, and `apply` before the row
+changes. A drag, a resize or an undo never copies or drops its item.
 
 | Refusal | Why |
 |-|-|
 | `:no_item` | The slot that should name an item is vacant, on a wall or outside the row. |
 | `:too_narrow` | An item's width is under 1, or a wall's is under 0. |
 | `:outside_row` | The slots aren't all in the row. A resize gives `:no_room` instead. |
-| `:on_wall` | The slots include a wall, or lie across one. A resize gives `:no_room` instead. |
-| `:on_item` | A new wall would stand on an item. Walls don't push. |
+| `:on_wall` | The slots include a wall, or lie across one. A resize gives `:no_room` instead. For `undo`, a wall blocks an item's way back. |
+| `:on_item` | A new wall would stand on an item. Walls don't push. For `undo`, only items block the way back. |
 | `:no_room` | No push clears those slots. Either the walls have too few vacancies between them, or a wide item fits on neither side, and then `nearest_fit` finds a spot that works. An item can't grow by more than the vacancies between its walls. |
-| `:stale_plan` | A preview would no longer give this plan. Preview again. For `undo`, an item isn't where the plan left it, or its way back is blocked. |
+| `:stale_plan` | A preview would no longer give this plan. Preview again. For `undo`, one of the plan's items isn't where the plan leaves it. |
 
 **Speed.** Memory depends on the number of items and walls, and not on the row's size. `get` and
 `slot` are binary searches, and the other calls take at most linear time, though `undo` adds a binary

@@ -7,7 +7,9 @@ part rearrange, undo
 
 import ./layout/fit { nearest_start }
 import ./layout/fit_proofs
-import ./layout/geometry { Block, covering, has_wall, in_the_way, is_layout, overlaps }
+import ./layout/geometry {
+  Block, covering, has_wall, in_the_way, is_layout, overlaps, overlaps_any,
+}
 import ./layout/given_move_proofs
 import ./layout/given_moves { make_moves, turned_around }
 import ./layout/growth { Landing, best_growth }
@@ -16,7 +18,7 @@ import ./layout/moves { list_moves, mover, push_and_insert }
 import ./layout/push_proofs
 import ./layout/rules {
   after_moves, can_each_be_made_once, splits_at, takes_back, can_clear, grows_as_well, includes,
-  is_as_near, is_clearing, is_no_better, is_vacant, is_way_to_grow, lists_each, make_room,
+  is_as_near, is_clearing, is_no_better, is_vacant, is_way_to_grow, lists_each, make_room, meets,
   share_walls, vacancies_around,
 }
 import ./layout/search { Push, best_push }
@@ -53,7 +55,7 @@ pub Refusal is Shown {
       :on_wall => "a wall is in the way"
       :on_item => "an item is in the way"
       :no_room => "no push can clear those slots"
-      :stale_plan => "the row has changed since the preview"
+      :stale_plan => "the plan doesn't match the row"
       :no_item => "there's no item on that slot"
     }
   }

@@ -3,12 +3,20 @@
 part of slots
 
 // Undoes a plan that was carried out, which needn't be the latest, and returns the other items'
-// moves. It fails with :stale_plan unless its very items are where it left them, and each has a
-// clear way back.
+// moves. It fails with :stale_plan unless its very items are where it left them. Otherwise it fails
+// with :on_wall if a wall blocks any item's way back, or with :on_item if only items do.
 pub fn Row.undo(edit self, plan: ChangePlan) -> ignorable List<Move> fails Refusal {
   claim never panics
   claim terminates
-  claim if fails { fails :stale_plan and identical(self, old self) }
+  claim if fails { identical(self, old self) }
+  claim if not (old self).matches(plan) {
+    fails :stale_plan
+  } else if (old self).has_wall_in_way_back(plan) {
+    fails :on_wall
+  } else if fails {
+    fails :on_item
+  }
+
   claim succeeds == (old self).can_undo(plan, turned_around(plan.moves))
   claim if succeeds {
     takes_back(result, plan.moves) and @is_after_undoing(old self, plan, result)
@@ -26,18 +34,16 @@ pub fn Row.undo(edit self, plan: ChangePlan) -> ignorable List<Move> fails Refus
   }
 
   index = @item_on(plan.new_slots.start) else fail :stale_plan
-  if not @is_as_left(plan) { fail :stale_plan }
+  spot = plan.old_slots
+  if not @is_as_left(plan) or spot.width < 1 or spot.end() > @size { fail :stale_plan }
 
   moves = turned_around(plan.moves)
-  var blocks = make_moves(lifted(@blocks, index), moves) else fail :stale_plan
-
-  spot = plan.old_slots
-  if spot.width < 1 or spot.end() > @size { fail :stale_plan }
+  var blocks = make_moves(lifted(@blocks, index), moves) else fail @obstacle(plan)
   run = in_the_way(blocks, spot)
-  if run.low < run.high { fail :stale_plan }
+  if run.low < run.high { fail @obstacle(plan) }
 
   // Only a dragged item may pass anything, and a drag keeps its width.
-  if run.low != index and spot.width != plan.new_slots.width { fail :stale_plan }
+  if run.low != index and spot.width != plan.new_slots.width { fail @obstacle(plan) }
 
   blocks.insert(run.low, Block { start: spot.start, width: spot.width, is_wall: false })
   @blocks = blocks
@@ -55,17 +61,41 @@ fn Row.is_as_left(self, plan: ChangePlan) -> Bool {
     }
 }
 
-// The plan's items are where it left them. Once the first is lifted, the moves back can be made,
-// and leave its old slots clear. If it was resized, every item and wall is still on its own side of
-// those.
+// Says what blocks an undo. A wall on any item's way back counts, and not just on the first that
+// was blocked, since moving items wouldn't help.
+fn Row.obstacle(self, plan: ChangePlan) -> Refusal {
+  claim result == if @has_wall_in_way_back(plan) { :on_wall } else { :on_item }
+
+  walls = @blocks.filter(block => block.is_wall)
+  is_walled = overlaps_any(walls, plan.old_slots.start, plan.old_slots.end())
+    or plan.moves.any(move => {
+      overlaps_any(walls, min(move.from, move.to), max(move.from, move.to) + move.width)
+    })
+
+  if is_walled { :on_wall } else { :on_item }
+}
+
+// The plan's items are where it left them, and its old slots are in the row.
+spec fn Row.matches(self, plan: ChangePlan) -> Bool {
+  @is_as_left(plan) and plan.old_slots.width > 0 and plan.old_slots.end() <= @size
+}
+
+// The item would land on a wall, or one that it pushed would land on a wall or pass one.
+spec fn Row.has_wall_in_way_back(self, plan: ChangePlan) -> Bool {
+  any wall in @blocks {
+    wall.is_wall
+      and (overlaps(wall, plan.old_slots) or any move in plan.moves { meets(move, wall) })
+  }
+}
+
+// The plan matches the row. Once its item is lifted, the moves back can be made, and leave its old
+// slots clear. If it was resized, every item and wall is still on its own side of those.
 spec fn Row.can_undo(self, plan: ChangePlan, back: [Move]) -> Bool {
   item = @item_on(plan.new_slots.start) else return false
   rest = @blocks.without(item)
   after = after_moves(rest, back)
-  @is_as_left(plan)
+  @matches(plan)
     and can_each_be_made_once(rest, back)
-    and plan.old_slots.width > 0
-    and plan.old_slots.end() <= @size
     and is_clearing(rest, after, plan.old_slots)
     and (plan.old_slots.width == plan.new_slots.width or splits_at(after, plan.old_slots, item))
 }

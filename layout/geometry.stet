@@ -39,6 +39,15 @@ pub fn has_wall(blocks: [Block], run: Run) -> Bool {
   blocks[run.low..run.high].any(block => block.is_wall)
 }
 
+// Says whether a block is on the slots in start..end, or between two of them.
+pub fn overlaps_any(blocks: [Block], start: Int, end: Int) -> Bool {
+  proved require is_in_order(blocks)
+  claim result == any block in blocks { block.start < end and start < block.end() }
+
+  index = blocks.partition_point(block => block.end() <= start)
+  index < blocks.size and blocks[index].start < end
+}
+
 // Finds the index of the block that fills a slot.
 pub fn covering(blocks: [Block], slot: Int) -> Size? {
   proved require is_in_order(blocks)

@@ -104,6 +104,13 @@ pub spec fn can_each_be_made_once(before: [Block], moves: [Move]) -> Bool {
   can_be_made_in_turn(before, moves) and are_the_moves(before, after_moves(before, moves), moves)
 }
 
+// The block is neither wholly before the move's item nor wholly after it, from start to finish.
+pub spec fn meets(move: Move, block: Block) -> Bool {
+  is_before = block.end() <= move.from and block.end() <= move.to
+  is_after = move.from + move.width <= block.start and move.to + move.width <= block.start
+  not is_before and not is_after
+}
+
 // `back` is the moves turned around, last first.
 pub spec fn takes_back(back: [Move], moves: [Move]) -> Bool {
   back.size == moves.size and every turn, move in back {

@@ -69,7 +69,7 @@ test "a second undo doesn't mention a preview" {
   expect refusal_of_undo(edit row, plan) == "the plan doesn't match the row"
 }
 
-// Each item's way back passes where all the others stand, so looking along each would never finish.
+// Each item's way back is as long as the whole push, so looking along each would take too long.
 test "an undo of very many long moves finds what's in the way" {
   count = 100_000
   var row = Row<Char>.new(3 * count)

@@ -1,11 +1,11 @@
-import slots { ChangePlan, Move, Row, Span }
+import slots { ChangePlan, Move, Refusal, Row, Span }
 import ./pictures { ending_in, picture_of, row_of }
 
 fn steps(moves: [Move]) -> List<(Int, Int)> { moves.map(move => (move.from, move.to)) }
 
-fn expect_stale(picture: Str, plan: ChangePlan) {
+fn expect_refusal(picture: Str, plan: ChangePlan, refusal: Refusal) {
   var row = row_of(picture)
-  expect row.undo(ending_in(row, plan)) fails :stale_plan
+  expect row.undo(ending_in(row, plan)) fails given and given == refusal
   expect picture_of(row) == picture
 }
 
@@ -92,7 +92,11 @@ test "undoing a drag that went nowhere changes nothing" {
 
 test "an undo is stale unless an item fills exactly the slots where each move ended" {
   plan = row_of("aBB...").preview_drag(0, 1, :right)  // It gives `.aBB..`.
-  expect_stale(each(".a....", ".ab...", ".abc..", ".aBBB.", ".a.BB.", ".a##.."), plan)
+  expect_refusal(
+    each(".a....", ".ab...", ".abc..", ".aBBB.", ".a.BB.", ".a##.."),
+    plan,
+    :stale_plan,
+  )
 }
 
 test "an undo doesn't need its plan to be the best one any more" {
@@ -105,25 +109,28 @@ test "an undo doesn't need its plan to be the best one any more" {
   expect picture_of(row) == "a#c."
 }
 
-test "an undo is stale if its item's old slots have been taken, or split by a wall" {
+test "an undo is blocked if its item's old slots have been taken, or split by a wall" {
   drag = row_of("AA...").preview_drag(0, 3)
-  expect_stale(each("c..AA", ".c.AA", ".CCAA", "#..AA", ".|..AA"), drag)
+  expect_refusal(each("c..AA", ".c.AA", ".CCAA"), drag, :on_item)
+  expect_refusal(each("#..AA", ".|..AA"), drag, :on_wall)
 
   shrink = row_of("aaab.").preview_resize(0, 1)
-  expect_stale(each("a.cb.", "a#.b.", "a|..b.", "a.|.b."), shrink)
+  expect_refusal("a.cb.", shrink, :on_item)
+  expect_refusal(each("a#.b.", "a|..b.", "a.|.b."), shrink, :on_wall)
 }
 
-test "an undo is stale if a pushed item's old slots have been taken, or split by a wall" {
+test "an undo is blocked if a pushed item's old slots have been taken, or split by a wall" {
   plan = row_of(".BB..a").preview_drag(5, 2, :right)  // It gives `..aBB.`.
-  expect_stale(each(".caBB.", ".#aBB.", "..|aBB."), plan)
+  expect_refusal(".caBB.", plan, :on_item)
+  expect_refusal(each(".#aBB.", "..|aBB."), plan, :on_wall)
 }
 
 test "an undo takes no pushed item across a wall that has been built since" {
-  drag = row_of("abc.").preview_drag(0, 1, :right)
-  expect_stale(each(".a|bc", ".ab|c"), drag)
+  drag = row_of("bc.a").preview_drag(3, 0)  // It gives `abc.`.
+  expect_refusal(each("a|bc.", "ab|c."), drag, :on_wall)
 
   growth = row_of(".ab").preview_resize(2, 2)
-  expect_stale("a|bb", growth)
+  expect_refusal("a|bb", growth, :on_wall)
 }
 
 test "a dragged item goes back past items and walls that have been added since" {
@@ -140,21 +147,25 @@ test "an undo of an altered plan is refused if it would break a rule" {
   plan = row_of("ab...").preview_drag(0, 1, :right)
   move = plan.moves[0]
   far = 1 << 56
-  altered = each(
+  mismatched = each(
     ChangePlan { ..plan, old_slots: Span { start: 0, width: 0 } },
     ChangePlan { ..plan, old_slots: Span { start: 5, width: 1 } },
     ChangePlan { ..plan, old_slots: Span { start: far, width: far } },
-    ChangePlan { ..plan, old_slots: Span { start: 3, width: 2 } },  // A resize that passes b.
-    ChangePlan { ..plan, old_slots: Span { start: 1, width: 1 } },
-    ChangePlan { ..plan, moves: [move, move] },
-    ChangePlan { ..plan, moves: [Move { ..move, from: 2 }] },
-    ChangePlan { ..plan, moves: [Move { ..move, from: far }] },
-    ChangePlan { ..plan, moves: [Move { ..move, from: 3, to: 1 }] },
     ChangePlan { ..plan, moves: [Move { ..move, to: 3 }, Move { ..move, from: 3 }] },
     ChangePlan { ..plan, moves: [Move { from: 4, to: 5, width: 0 }] },
   )
 
-  expect_stale(".ab..", altered)
+  blocked = each(
+    ChangePlan { ..plan, old_slots: Span { start: 3, width: 2 } },  // A resize that passes b.
+    ChangePlan { ..plan, old_slots: Span { start: 1, width: 1 } },
+    ChangePlan { ..plan, moves: [move, move] },
+    ChangePlan { ..plan, moves: [Move { ..move, from: 2 }] },
+    ChangePlan { ..plan, moves: [Move { ..move, from: 3, to: 1 }] },
+  )
+
+  expect_refusal(".ab..", mismatched, :stale_plan)
+  expect_refusal(".ab..", blocked, :on_item)
+  expect_refusal(".ab..", ChangePlan { ..plan, moves: [Move { ..move, from: far }] }, :on_wall)
 }
 
 unique type Ticket { holder: Text }
