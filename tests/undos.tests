@@ -168,6 +168,13 @@ test "an undo of an altered plan is refused if it would break a rule" {
   expect_refusal(".ab..", ChangePlan { ..plan, moves: [Move { ..move, from: far }] }, :on_wall)
 }
 
+test "an undo of a damaged plan doesn't both move and widen its item" {
+  var row = row_of("a.....")
+  plan = row.drag(0, 0)
+  expect row.undo(ChangePlan { ..plan, old_slots: Span { start: 2, width: 4 } }) fails :stale_plan
+  expect picture_of(row) == "a....."
+}
+
 unique type Ticket { holder: Text }
 
 test "items that can't be copied are put back" {
