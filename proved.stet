@@ -151,6 +151,20 @@ pub fn undo_later(edit row: Row<Text>, plan: ChangePlan) fails Refusal {
   row.undo(plan)
 }
 
+// However a plan has been damaged, its undo does to the item only what a drag or a resize could.
+// It keeps its width, or else it only gains slots or only loses them.
+pub fn undo_damaged(edit row: Row<Text>, plan: ChangePlan) fails Refusal {
+  claim if succeeds {
+    (old row).slot(plan.new_slots.start) is some(:item(was))
+      and row.slot(plan.old_slots.start) is some(:item(now))
+      and (now.width == was.width
+        or (now.start <= was.start and was.end() <= now.end())
+        or (was.start <= now.start and now.end() <= was.end()))
+  }
+
+  row.undo(plan)
+}
+
 // An edit through `get` changes that item's value, on all of its slots, and nothing else.
 pub fn rename(edit row: Row<Text>, at: Int, name: Text) {
   claim never panics

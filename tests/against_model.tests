@@ -1,4 +1,4 @@
-import slots { ChangePlan, Direction, Move, Refusal, Row }
+import slots { ChangePlan, Direction, Move, Refusal, Row, Span }
 import ./model { Change, Model, Piece, all_models }
 import ./pictures { ending_in, starting_in }
 
@@ -293,6 +293,22 @@ test "every small row's plans are undone in every other small row" {
     for plan in plans {
       var row = copy original_row, model = copy original
       undo_in_both(edit row, edit model, original.change_to_here(ending_in(row, plan)))
+    }
+  }
+}
+
+test "every item of every small row is sent back to any old slots at all" {
+  for original in all_models(5, [0, 1]) {
+    original_row = row_of(original)
+    for item in original_row.items() {
+      plan = original_row.preview_drag(item.start, item.start)
+      for start in 0..=original.size {
+        for width in 1..=original.size + 1 - start {
+          var row = copy original_row, model = copy original
+          damaged = ChangePlan { ..plan, old_slots: Span { start, width } }
+          undo_in_both(edit row, edit model, original.change_to_here(damaged))
+        }
+      }
     }
   }
 }

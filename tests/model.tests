@@ -181,6 +181,14 @@ pub fn Model.undone(self, change: Change) -> Model fails Refusal {
   for turn, move in plan.moves { _ = @find_item(change.pushed[turn], move.to, move.width) }
   if plan.old_slots.start + plan.old_slots.width > @size { fail :stale_plan }
 
+  // A resize keeps every slot of the narrower item.
+  kept = List
+    .filled_by(plan.old_slots.width, n => plan.old_slots.start + n)
+    .count(slot => item.overlaps(slot, 1))
+  if plan.old_slots.width != item.width and kept < min(plan.old_slots.width, item.width) {
+    fail :stale_plan
+  }
+
   for name in [item.name] + change.pushed {
     alone = Model { size: @size, pieces: @pieces.filter(p => p.name == '#' or p.name == name) }
     if alone.put_back(item, plan) is none { fail :on_wall }
