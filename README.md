@@ -91,6 +91,10 @@ if something is now in the way: nothing may land on an item or a wall, and only 
 one, even a wall of width 0. The refusal is `:on_wall` if a wall blocks any item's way back, and
 `:on_item` if only items do. Placing and removing have no undo.
 
+A damaged plan is also stale if its old and new slots differ in width, and the narrower don't lie within
+the wider. But `undo` can't detect every alteration. If you change a drag's old slots to any that are
+clear and as wide, for example, it takes the item there.
+
 **Moves** each have a `from`, a `to` and a `width`. Make them one at a time in the order given, on a
 real shelf or a device, and no item ever lands on another. A `ChangePlan` or an undo lists only the
 other items' moves, so lift its item out before them, and put it down afterward.
@@ -125,7 +129,7 @@ changes. A drag, a resize or an undo never copies or drops its item.
 | `:on_wall` | The slots include a wall, or lie across one. A resize gives `:no_room` instead. For `undo`, a wall blocks an item's way back. |
 | `:on_item` | A new wall would stand on an item. Walls don't push. For `undo`, only items block the way back. |
 | `:no_room` | No push clears those slots. Either the walls have too few vacancies between them, or a wide item fits on neither side, and then `nearest_fit` finds a spot that works. An item can't grow by more than the vacancies between its walls. |
-| `:stale_plan` | A preview would no longer give this plan. Preview again. For `undo`, one of the plan's items isn't where the plan leaves it. |
+| `:stale_plan` | A preview would no longer give this plan. Preview again. For `undo`, one of the plan's items isn't where the plan leaves it, or no drag or resize could have had its slots. |
 
 **Speed.** Memory depends on the number of items and walls, and not on the row's size. `get` and
 `slot` are binary searches, and the other calls take at most linear time, though `undo` adds a binary

@@ -383,13 +383,14 @@ fn Row.preview_again(self, plan: ChangePlan) -> ChangePlan fails Refusal {
 
 // This row is `before` with the value from the plan's old slots on its new ones. The other items
 // have kept their values, widths and order, and have made just the plan's moves. If the item's
-// width has changed, it has passed nothing.
+// width has changed, it has only gained or only lost slots, and has passed nothing.
 spec fn Row.is_after_changing(self, before: Row<T>, plan: ChangePlan) -> Bool {
   from = before.item_on(plan.old_slots.start) else return false
   to = @item_on(plan.new_slots.start) else return false
   @size == before.size
     and before.can_follow(plan.old_slots.start, plan)
     and @blocks[to].span() == plan.new_slots
+    and is_drag_or_resize(plan.old_slots, plan.new_slots)
     and (plan.new_slots.width == plan.old_slots.width or to == from)
     and @blocks.without(to) == after_moves(before.blocks.without(from), plan.moves)
     and identical(@entries[to], before.entries[from])

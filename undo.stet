@@ -3,8 +3,9 @@
 part of slots
 
 // Undoes a plan that was carried out, which needn't be the latest, and returns the other items'
-// moves. It fails with :stale_plan unless its very items are where it left them. Otherwise it fails
-// with :on_wall if a wall blocks any item's way back, or with :on_item if only items do.
+// moves. It fails with :stale_plan unless its very items are where it left them, and a drag or a
+// resize could have had its slots. Otherwise it fails with :on_wall if a wall blocks any item's way
+// back, or with :on_item if only items do.
 pub fn Row.undo(edit self, plan: ChangePlan) -> ignorable List<Move> fails Refusal {
   claim never panics
   claim terminates
@@ -34,8 +35,11 @@ pub fn Row.undo(edit self, plan: ChangePlan) -> ignorable List<Move> fails Refus
   }
 
   index = @item_on(plan.new_slots.start) else fail :stale_plan
+  if not @is_as_left(plan) { fail :stale_plan }
+
   spot = plan.old_slots
-  if not @is_as_left(plan) or spot.width < 1 or spot.end() > @size { fail :stale_plan }
+  if spot.width < 1 or spot.end() > @size { fail :stale_plan }
+  if not is_drag_or_resize(spot, plan.new_slots) { fail :stale_plan }
 
   moves = turned_around(plan.moves)
   var blocks = make_moves(lifted(@blocks, index), moves) else fail @obstacle(plan)
@@ -61,6 +65,12 @@ fn Row.is_as_left(self, plan: ChangePlan) -> Bool {
     }
 }
 
+// A drag keeps its item's width, and a resize leaves the narrower slots within the wider.
+fn is_drag_or_resize(from: Span, to: Span) -> Bool {
+  (narrower, wider) = if from.width < to.width { (from, to) } else { (to, from) }
+  from.width == to.width or (wider.start <= narrower.start and narrower.end() <= wider.end())
+}
+
 // Says what blocks an undo. A wall on any item's way back counts, and not just on the first that
 // was blocked, since moving items wouldn't help.
 fn Row.obstacle(self, plan: ChangePlan) -> Refusal {
@@ -75,9 +85,12 @@ fn Row.obstacle(self, plan: ChangePlan) -> Refusal {
   if is_walled { :on_wall } else { :on_item }
 }
 
-// The plan's items are where it left them, and its old slots are in the row.
+// The plan's items are where it left them, and a drag or a resize could have had its old slots.
 spec fn Row.matches(self, plan: ChangePlan) -> Bool {
-  @is_as_left(plan) and plan.old_slots.width > 0 and plan.old_slots.end() <= @size
+  @is_as_left(plan)
+    and plan.old_slots.width > 0
+    and plan.old_slots.end() <= @size
+    and is_drag_or_resize(plan.old_slots, plan.new_slots)
 }
 
 // The item would land on a wall, or one that it pushed would land on a wall or pass one.

@@ -151,12 +151,12 @@ test "an undo of an altered plan is refused if it would break a rule" {
     ChangePlan { ..plan, old_slots: Span { start: 0, width: 0 } },
     ChangePlan { ..plan, old_slots: Span { start: 5, width: 1 } },
     ChangePlan { ..plan, old_slots: Span { start: far, width: far } },
+    ChangePlan { ..plan, old_slots: Span { start: 3, width: 2 } },  // A resize that passes b.
     ChangePlan { ..plan, moves: [Move { ..move, to: 3 }, Move { ..move, from: 3 }] },
     ChangePlan { ..plan, moves: [Move { from: 4, to: 5, width: 0 }] },
   )
 
   blocked = each(
-    ChangePlan { ..plan, old_slots: Span { start: 3, width: 2 } },  // A resize that passes b.
     ChangePlan { ..plan, old_slots: Span { start: 1, width: 1 } },
     ChangePlan { ..plan, moves: [move, move] },
     ChangePlan { ..plan, moves: [Move { ..move, from: 2 }] },
@@ -173,6 +173,14 @@ test "an undo of a damaged plan doesn't both move and widen its item" {
   plan = row.drag(0, 0)
   expect row.undo(ChangePlan { ..plan, old_slots: Span { start: 2, width: 4 } }) fails :stale_plan
   expect picture_of(row) == "a....."
+}
+
+test "an altered plan takes no item past one that was resized" {
+  var row = row_of("a..b")
+  plan = row.resize(0, 3)
+  old_slots = Span { start: 2, width: 1 }
+  moves = [Move { from: 0, to: 3, width: 1 }]
+  expect_refusal("aaab", ChangePlan { ..plan, old_slots, moves }, :on_item)
 }
 
 unique type Ticket { holder: Text }
