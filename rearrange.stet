@@ -388,6 +388,7 @@ spec fn Row.is_after_changing(self, before: Row<T>, plan: ChangePlan) -> Bool {
   from = before.item_on(plan.old_slots.start) else return false
   to = @item_on(plan.new_slots.start) else return false
   @size == before.size
+    and @next_id == before.next_id
     and before.can_follow(plan.old_slots.start, plan)
     and @blocks[to].span() == plan.new_slots
     and is_drag_or_resize(plan.old_slots, plan.new_slots)

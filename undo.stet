@@ -119,6 +119,7 @@ spec fn Row.is_after_undoing(self, before: Row<T>, plan: ChangePlan, back: [Move
   from = before.item_on(plan.new_slots.start) else return false
   to = @item_on(plan.old_slots.start) else return false
   @size == before.size
+    and @next_id == before.next_id
     and @blocks[to].span() == plan.old_slots
     and @blocks.without(to) == after_moves(before.blocks.without(from), back)
     and identical(@entries[to], before.entries[from])
@@ -184,4 +185,29 @@ proof fn can_be_undone<T: Owned>(earlier: Row<T>, row: Row<T>, plan: ChangePlan,
   from = earlier.item_on(plan.old_slots.start) else 0
   rest = earlier.blocks.without(from)
   given_move_proofs.moves_can_be_taken_back(rest, plan.moves, back)
+  ids_follow_their_items(earlier, row, plan)
+}
+
+proof fn ids_follow_their_items<T: Owned>(earlier: Row<T>, row: Row<T>, plan: ChangePlan) {
+  require row.is_after_changing(earlier, plan)
+  claim row.is_as_left(plan)
+
+  from = earlier.item_on(plan.old_slots.start) else 0
+  to = row.item_on(plan.new_slots.start) else 0
+  rest = earlier.blocks.without(from)
+  after = after_moves(rest, plan.moves)
+  prove row.has_item(plan.item_ids[0], plan.new_slots)
+  prove every turn, move in plan.moves {
+    every i in 0..rest.size {
+      if rules.is_move_of(rest, after, i, move) {
+        row.has_item(plan.item_ids[1 + turn], Span { start: move.to, width: move.width })
+      }
+    }
+  } by {
+    source = if i < from { i } else { i + 1 }
+    target = if i < to { i } else { i + 1 }
+    prove earlier.blocks[source] == rest[i] and row.blocks[target] == after[i]
+    prove identical(row.entries[target], earlier.entries[source])
+    prove earlier.item_on(move.from) == source and row.item_on(move.to) == target
+  }
 }
