@@ -145,6 +145,8 @@ A *legal* push keeps the items in order, takes none across a wall, and moves no 
 **Every call**
 
 - Items and walls never overlap, or stick out of the row.
+- No two items share an id, and a new item gets one that the row has never used. An item keeps its id
+  when it's pushed, dragged or resized, or when that's undone.
 - A call that's refused leaves the row as it was, and gives the refusal that's described under Calls.
 - The search for a push always ends, and no call panics, unless you pass `new` a size that's negative
   or over 2^56, or a row runs out of ids for new items. That takes 2^63 - 1 placements.
@@ -167,6 +169,7 @@ A *legal* push keeps the items in order, takes none across a wall, and moves no 
 **Dragging and resizing**
 
 - A plan has the item's old slots, and the start or the width that you asked for. A drag keeps the width.
+  Its ids are those of that item, and of each that it pushes.
 - A drag's moves, refusal and nearest fit follow the rules for placing the item in the row without it.
   With no preference, its push prefers left exactly when the drag is to the right.
 - A shrinking item gives up slots on the preferred side, and nothing moves.
@@ -178,6 +181,8 @@ A *legal* push keeps the items in order, takes none across a wall, and moves no 
   `drag` and `resize` carry out just the plan that their preview gives, or give its refusal.
 - Carrying out a plan puts the item's value on exactly the new slots, and makes just the moves that are
   listed. The other items keep their values, widths and order, none crosses a wall, and no wall moves.
+- A plan is accepted only if each of its items is where it found them, and no other item moves. Applying
+  it twice running is stale, unless its old and new slots are the same.
 - Asking for the start or the width that the item already has succeeds, and changes nothing.
 
 **Undoing**
@@ -187,9 +192,15 @@ A *legal* push keeps the items in order, takes none across a wall, and moves no 
 - A later undo succeeds exactly when the plan's items are just where it left them, and each has a clear
   way back. None may leave the row or land on an item or a wall, and only a dragged item may pass one.
   A hand-made plan is also refused if it moves an item twice or to where it already is, or has a width
-  of 0.
+  of 0, or has slots that no drag or resize could have had.
+- It's stale exactly when one of those items isn't there, or the plan's old slots are empty, outside the
+  row or impossible for a drag or a resize. Otherwise it gives `:on_wall` exactly when a wall is on an
+  item's way back. Any other refusal is `:on_item`, and that an item really is to blame is only tested.
 - An undo moves the item on the plan's new slots to its old ones, and the item where each move ended to
-  where that move began. They keep their values, and no other item or wall changes.
+  where that move began. These are the plan's own items. They keep their values, and no other item or
+  wall changes.
+- However a plan is altered, its item keeps its width, or only gains slots, or only loses them.
+- Undoing twice running is stale, unless the plan's old and new slots are the same.
 - It returns the plan's moves turned around, last first.
 
 **The other calls**
@@ -220,6 +231,7 @@ even so.
   kinds of item.
 - The defaults for `width` and `prefer`, apart from that of a drag's push, and the refusals' messages.
 - That a plan outlives an unrelated change, and that a placement's outlives a change of item.
+- That an item whose value is changed in place is still the same item to a plan.
 - That the moves to the left come before those to the right.
 - That a push, a fit, a drag, a resize or an undo among 100,000 items finishes within a test's time
   limit. Nothing checks the rest of what's said under Speed.
@@ -229,4 +241,6 @@ claims. Answers and refusals are compared with it for every placement and new wa
 to 5 slots with walls up to 2 wide, and for every placement in up to 8 slots with no walls.
 Drags and both nearest fits are compared on such rows of 5 slots and of 7, and resizes on those of 5 and
 of 8. Each of those drags and resizes is then undone, and every plan from a row of 5 slots is undone in
-every row of 4 or 5 with walls up to 1 wide.
+every row of 4 or 5 with walls up to 1 wide. The model also follows each plan's own items through every
+series of up to 3 more calls in a row of 3 slots, and of 2 more in a row of 4, and checks applying and
+undoing it after each.

@@ -151,6 +151,22 @@ pub fn undo_later(edit row: Row<Text>, plan: ChangePlan) fails Refusal {
   row.undo(plan)
 }
 
+// A double click is harmless. Unless the plan changes nothing, the second call is stale.
+pub fn apply_twice(edit row: Row<Text>, plan: ChangePlan) fails Refusal {
+  claim if plan.old_slots != plan.new_slots { fails :stale_plan }
+
+  row.apply_change(plan)
+  row.apply_change(plan)
+}
+
+pub fn undo_twice(edit row: Row<Text>, plan: ChangePlan) -> Bool {
+  claim if plan.old_slots != plan.new_slots { result }
+
+  row.undo(plan) catch _ { return true }
+  row.undo(plan) catch refusal { return refusal == :stale_plan }
+  false
+}
+
 // However a plan has been damaged, its undo does to the item only what a drag or a resize could.
 // It keeps its width, or else it only gains slots or only loses them.
 pub fn undo_damaged(edit row: Row<Text>, plan: ChangePlan) fails Refusal {

@@ -161,6 +161,9 @@ pub fn Row.apply_change(edit self, plan: ChangePlan) fails Refusal {
   claim if fails { fails :stale_plan and identical(self, old self) }
   claim if succeeds { @is_after_changing(old self, plan) }
   claim if plan.new_slots == plan.old_slots { identical(self, old self) }
+  claim if succeeds { @has_moved_only(old self, plan.item_ids) } by {
+    change_moves_only_its_items(old self, self, plan)
+  }
 
   index = @item_on(plan.old_slots.start) else fail :stale_plan
   if @blocks[index].span() != plan.old_slots { fail :stale_plan }
@@ -271,6 +274,8 @@ fn Row.item_on(self, slot: Int) -> Size? {
 
 // Says whether this very item fills exactly these slots.
 fn Row.has_item(self, id: ItemId, slots: Span) -> Bool {
+  claim result == any i in 0..@blocks.size { @blocks[i].span() == slots and @entries[i]?.id == id }
+
   index = @item_on(slots.start) else return false
   @blocks[index].span() == slots and @id_at(index) == id
 }
@@ -396,4 +401,11 @@ spec fn Row.is_after_changing(self, before: Row<T>, plan: ChangePlan) -> Bool {
     and @blocks.without(to) == after_moves(before.blocks.without(from), plan.moves)
     and identical(@entries[to], before.entries[from])
     and identical(@entries.without(to), before.entries.without(from))
+}
+
+// Every wall, and every item that doesn't have one of these ids, is just as it was in `before`.
+spec fn Row.has_moved_only(self, before: Row<T>, ids: [ItemId]) -> Bool {
+  every i, block in before.blocks {
+    (before.entries[i] is some(entry) and ids.has(entry.id)) or @holds(block, before.entries[i])
+  }
 }

@@ -3,7 +3,7 @@
 
 pub module
 
-part rearrange, undo
+part rearrange, undo, id_proofs
 
 import ./layout/fit { nearest_start }
 import ./layout/fit_proofs
@@ -78,6 +78,15 @@ pub type Row<T: Owned> {
   claim @blocks[@blocks.size - 1].start == @size and @blocks[@blocks.size - 1].width == 0
   claim @entries.size == @blocks.size
   claim every i, block in @blocks { block.is_wall == (@entries[i] is none) }
+
+  // No two items share an id, and a new item never gets one that has been used.
+  claim every j in 0..@entries.size {
+    if @entries[j] is some(entry) {
+      entry.id < @next_id and every i in 0..j { @entries[i]?.id != entry.id }
+    }
+  }
+
+  claim every pub method except [get] { @next_id >= old @next_id }
 
 // Makes a row of vacant slots.
 pub fn Row.new(size: Size) -> Row<T> {

@@ -27,6 +27,15 @@ pub fn Row.undo(edit self, plan: ChangePlan) -> ignorable List<Move> fails Refus
     each_is_in_place(old self, self, plan, result)
   }
 
+  claim if succeeds { @has_moved_only(old self, plan.item_ids) } by {
+    undo_moves_only_its_items(old self, self, plan, result)
+  }
+
+  // It can't be undone again, unless it changes nothing.
+  claim if succeeds and plan.old_slots != plan.new_slots { not @is_as_left(plan) } by {
+    item_has_left(old self, self, plan, result)
+  }
+
   // If nothing has happened since the plan was carried out, the row is as it was before that.
   claim every earlier: Row<T> {
     if (old self).is_after_changing(earlier, plan) { succeeds and identical(self, earlier) }
@@ -186,28 +195,4 @@ proof fn can_be_undone<T: Owned>(earlier: Row<T>, row: Row<T>, plan: ChangePlan,
   rest = earlier.blocks.without(from)
   given_move_proofs.moves_can_be_taken_back(rest, plan.moves, back)
   ids_follow_their_items(earlier, row, plan)
-}
-
-proof fn ids_follow_their_items<T: Owned>(earlier: Row<T>, row: Row<T>, plan: ChangePlan) {
-  require row.is_after_changing(earlier, plan)
-  claim row.is_as_left(plan)
-
-  from = earlier.item_on(plan.old_slots.start) else 0
-  to = row.item_on(plan.new_slots.start) else 0
-  rest = earlier.blocks.without(from)
-  after = after_moves(rest, plan.moves)
-  prove row.has_item(plan.item_ids[0], plan.new_slots)
-  prove every turn, move in plan.moves {
-    every i in 0..rest.size {
-      if rules.is_move_of(rest, after, i, move) {
-        row.has_item(plan.item_ids[1 + turn], Span { start: move.to, width: move.width })
-      }
-    }
-  } by {
-    source = if i < from { i } else { i + 1 }
-    target = if i < to { i } else { i + 1 }
-    prove earlier.blocks[source] == rest[i] and row.blocks[target] == after[i]
-    prove identical(row.entries[target], earlier.entries[source])
-    prove earlier.item_on(move.from) == source and row.item_on(move.to) == target
-  }
 }
