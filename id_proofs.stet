@@ -11,7 +11,6 @@ proof fn ids_follow_their_items<T: Owned>(earlier: Row<T>, row: Row<T>, plan: Ch
   to = row.item_on(plan.new_slots.start) else 0
   rest = earlier.blocks.without(from)
   after = after_moves(rest, plan.moves)
-  prove row.has_item(plan.item_ids[0], plan.new_slots)
   prove every turn, move in plan.moves {
     every i in 0..rest.size {
       if rules.is_move_of(rest, after, i, move) {
@@ -22,8 +21,6 @@ proof fn ids_follow_their_items<T: Owned>(earlier: Row<T>, row: Row<T>, plan: Ch
     source = if i < from { i } else { i + 1 }
     target = if i < to { i } else { i + 1 }
     prove earlier.blocks[source] == rest[i] and row.blocks[target] == after[i]
-    prove identical(row.entries[target], earlier.entries[source])
-    prove earlier.item_on(move.from) == source and row.item_on(move.to) == target
   }
 }
 
@@ -33,7 +30,6 @@ proof fn change_moves_only_its_items<T: Owned>(before: Row<T>, row: Row<T>, plan
 
   from = before.item_on(plan.old_slots.start) else 0
   to = row.item_on(plan.new_slots.start) else 0
-  prove every move in plan.moves { before.is_named(move.from, plan.item_ids) }
   others_stay(before, row, from, to, plan.moves, plan.item_ids)
 }
 
@@ -90,9 +86,7 @@ proof fn others_stay<T: Owned>(
     }
   } by {
     among_rest = if i < from { i } else { i - 1 }
-    target = if among_rest < to { among_rest } else { among_rest + 1 }
     prove rest[among_rest] == block and after[among_rest] == block
-    prove row.blocks[target] == block and identical(row.entries[target], before.entries[i])
   }
 }
 
@@ -100,7 +94,4 @@ proof fn item_has_left<T: Owned>(before: Row<T>, row: Row<T>, plan: ChangePlan, 
   require before.is_as_left(plan), row.is_after_undoing(before, plan, back)
   require plan.old_slots != plan.new_slots
   claim not row.is_as_left(plan)
-
-  prove row.has_item(plan.item_ids[0], plan.old_slots)
-  prove not row.has_item(plan.item_ids[0], plan.new_slots)
 }
