@@ -135,8 +135,16 @@ changes. A drag, a resize or an undo never copies or drops its item.
 `slot` are binary searches, and the other calls take at most linear time, though `undo` adds a binary
 search for each move. Previewing or applying a push of a million items takes about 0.1 s, for a drag, a
 resize or an undo too. Those three take time for every item and wall in the row, even if nothing moves.
-Adding or removing an item takes time for each one to its right, so fill a long row from the left:
-100,000 items take 0.03 s that way, and 10 s from the right.
+
+Adding an item or a wall, or removing an item, takes time for each item **and each wall** to its right,
+even a wall of width 0. So the order matters in a long row:
+
+- **Fill it from the left, adding items and walls together** as you come to them. A million items with a
+  page break every 24 slots take 0.4 s that way, and about 20 s if the walls are built first. Building
+  them last is slow too. With no walls, 100,000 items take 0.04 s from the left, and 8 s from the right.
+- **Empty it from the right.** With no walls, 100,000 items take 0.01 s that way, and 8 s from the left.
+  But walls stay, so with many of them no order is fast: that million takes about 25 s even from the
+  right. To clear such a row, make a new one, though your plans aren't meant for that.
 
 ## What's proved
 
@@ -234,7 +242,8 @@ even so.
 - That an item whose value is changed in place is still the same item to a plan.
 - That the moves to the left come before those to the right.
 - That a push, a fit, a drag, a resize or an undo among 100,000 items finishes within a test's time
-  limit. Nothing checks the rest of what's said under Speed.
+  limit, and so do filling and emptying a million slots in the fast order. Nothing checks the rest of
+  what's said under Speed.
 
 The tests also have a model that tries every arrangement, and shares no code with the package or its
 claims. Answers and refusals are compared with it for every placement and new wall in every row of up

@@ -85,3 +85,21 @@ test "an item whose value is none is still an item" {
   row.place(none, 1)
   expect row.get(1) is some(none) and row.remove(1) is some(none) and row.get(1) is none
 }
+
+// The next two take the orders that README.md advises, which never shift more than the row's end.
+test "a long row is filled from the left, with items and walls together" {
+  var row = Row<Int>.new(1_000_000)
+  for slot in 0..row.size {
+    if slot % 24 == 0 { row.add_wall(slot, 0) }
+    row.place(slot, slot)
+  }
+
+  expect row.items().size == 1_000_000 and row.walls().size == 41_666
+}
+
+test "a long row with no walls is emptied from the right" {
+  var row = Row<Int>.new(1_000_000)
+  for slot in 0..row.size { row.place(slot, slot) }
+  for slot in reverse 0..row.size { expect row.remove(slot) == slot }
+  expect row.items().is_empty()
+}
