@@ -47,6 +47,8 @@ None.
 - Asking for the start or the width that an item already has succeeds, and changes nothing.
 - With no preference stated, a tie between pushes goes left for a drag to the right, and otherwise right.
 - With no preference stated, a tie in a drag's nearest fit goes right, whichever way the drag is.
+- A drag's or a resize's plan that has no `item_ids`, such as one saved by an older version, still loads,
+  and is stale.
 - An undo is one call, with no preview, and never copies an item. Placing and removing have no undo.
 - An undo is blocked if an item would land on another item or a wall, or would pass one against rule 11.
   So a wall that only a dragged item would pass isn't in the way.
