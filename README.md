@@ -104,9 +104,9 @@ width, an earlier plan still applies, and moves the new one.
 
 **A drag's or a resize's plan** is for the very items that it was made for: the one that's dragged or
 resized, and each that it pushes. Its `item_ids` name them. Applying it is stale unless each is where the
-plan found it, and undoing it is stale unless each is where the plan leaves it. It doesn't matter how they
-got there, so you can undo after unrelated edits, and redo by applying the plan again. A double click on
-either moves nothing twice.
+plan found it, and a preview would still give the same moves. Undoing it is stale unless each is where the
+plan leaves it. It doesn't matter how they got there, so you can undo after unrelated edits, and redo by
+applying the plan again. A double click on either moves nothing twice.
 
 An item stays the same item when it's pushed, dragged or resized, or its value is changed in place. Two
 items with equal values are different items, and one that's removed and placed again is a new one.
@@ -208,7 +208,7 @@ A *legal* push keeps the items in order, takes none across a wall, and moves no 
   where that move began. These are the plan's own items. They keep their values, and no other item or
   wall changes.
 - However a plan is altered, its item keeps its width, or only gains slots, or only loses them.
-- Undoing twice running is stale, unless the plan's old and new slots are the same.
+- Straight after an undo that succeeds, a second is stale, unless the old and new slots are the same.
 - It returns the plan's moves turned around, last first.
 
 **The other calls**

@@ -76,6 +76,8 @@ fn Row.is_as_left(self, plan: ChangePlan) -> Bool {
 
 // A drag keeps its item's width, and a resize leaves the narrower slots within the wider.
 fn is_drag_or_resize(from: Span, to: Span) -> Bool {
+  claim result == (from.width == to.width or includes(from, to) or includes(to, from))
+
   (narrower, wider) = if from.width < to.width { (from, to) } else { (to, from) }
   from.width == to.width or (wider.start <= narrower.start and narrower.end() <= wider.end())
 }
