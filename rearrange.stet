@@ -281,7 +281,16 @@ fn Row.has_item(self, id: ItemId, slots: Span) -> Bool {
 }
 
 // The ids of the item at `index`, and then of those that a push moves once it's lifted, in turn.
+// A caller's release may check this and `id_at` on their own, so each says all that it needs.
 fn Row.list_ids(self, index: Size, push: Push) -> List<ItemId> {
+  proved require index < @blocks.size and not @blocks[index].is_wall
+  proved require push.first <= push.split <= push.last < @blocks.size
+  proved require every i in push.first..push.last { not @blocks.without(index)[i].is_wall }
+  claim result.size == 1 + push.count() and result[0] == @entries[index]?.id
+  claim every turn in 0..push.count() {
+    result[1 + turn] == @entries.without(index)[mover(push, turn)]?.id
+  }
+
   List.filled_by(1 + push.count(), n => {
     if n == 0 { return @id_at(index) }
     among_others = mover(push, n - 1)
@@ -289,7 +298,11 @@ fn Row.list_ids(self, index: Size, push: Push) -> List<ItemId> {
   })
 }
 
-fn Row.id_at(self, index: Int) -> ItemId { @entries[index]?.id else panic("only an item is moved") }
+fn Row.id_at(self, index: Int) -> ItemId {
+  proved require 0 <= index < @blocks.size and not @blocks[index].is_wall
+
+  @entries[index]?.id else panic("only an item is moved")
+}
 
 // The blocks that are left when one is lifted out.
 fn lifted(blocks: [Block], index: Size) -> List<Block> {
