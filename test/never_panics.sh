@@ -18,6 +18,8 @@ is_released "apply and undo" '.ba...' "$own_type" "$advice" '
 
 is_released "many calls" '.b.cc#' "$own_type" "$advice" "$many_calls"
 
+is_released "many calls, and then a lookup" '.c.cc#' "$own_type" "$advice" "$many_calls$lookup"
+
 is_released "no placing, and no exception" '.aa...' "$own_type" 'claim never panics' '
   row.undo(row.drag(1, 3))
   row.resize(1, 2)'

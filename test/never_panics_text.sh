@@ -7,3 +7,5 @@ is_released "place and resize" 'baa...' "$plain_text" "$advice" '
   row.resize(1, 2)'
 
 is_released "many calls" '.b.cc#' "$plain_text" "$advice" "$many_calls"
+
+is_released "many calls, and then a lookup" '.c.cc#' "$plain_text" "$advice" "$many_calls$lookup"

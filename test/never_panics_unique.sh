@@ -3,3 +3,5 @@
 . test/support/caller.sh
 
 is_released "many calls" '.b.cc#' "$cannot_be_copied" "$advice" "$many_calls"
+
+is_released "many calls, and then a lookup" '.c.cc#' "$cannot_be_copied" "$advice" "$many_calls$lookup"

@@ -40,6 +40,11 @@ many_calls='
   _ = row.items()
   _ = row.walls()'
 
+# This reads the item on slot 3, and gives its name to the one on slot 1.
+lookup='
+  name = if row.get(3) is some(found) { name_of(found) } else { "?" }
+  if edit row.get(1) is some(item) { item = named(name) }'
+
 # write_caller ITEMS CLAIM CALLS
 # Writes a program in which one function makes the calls on the row `.a....`, which it then prints.
 write_caller() {
