@@ -72,5 +72,10 @@ END
   stet release
 }
 
-release_each_after "placing" '
+placing='
   row.place(named("b"), given.to)'
+
+release_each_after "placing" "$placing"
+
+# By now a release can't keep track of the row, so a call passes only if it leaves nothing to prove.
+release_each_after "many others" "$placing$many_calls$many_calls"
