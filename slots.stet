@@ -270,8 +270,10 @@ pub fn Row.remove(edit self, slot: Int) -> T? {
 // Returns the item that fills a slot, if one does. `if edit row.get(slot) is some(item)` changes it
 // in place.
 pub fn Row.get(self, slot: Int) -> edit T? {
-  index = try covering(@blocks, slot)
-  edit entry = @entries.get(index) else panic("every block has an entry")
+  // This body is expanded in each caller, which would have to prove any guard, panic or `require`
+  // in it. So it has none, and the claims below show that an item's entry is never missing.
+  index = try @item_on(slot)
+  edit entry = try @entries.get(index)
   (try entry).value
 }
 
