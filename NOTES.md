@@ -37,6 +37,8 @@ None.
 18. An item stays the same item when it's pushed, dragged or resized, or its value is changed in place.
     Items with equal values are different items, and one that's removed and placed again is a new one.
 19. Memory depends only on the items and walls that are there.
+20. If I follow README.md's advice, my release can prove that my function never panics, whichever calls
+    it mixes, and for my own type of item too. Running out of ids is the only exception that I list.
 
 ## Other rules
 - A wall may have width 0. Adding one at an end of the row, or where there's one already, succeeds and

@@ -230,13 +230,21 @@ memory doesn't run out. The claims use the code's own `end()`, which is `start +
 `stet add` reports unproved guards in this package. The claims rule them out, but a program's release
 only proves the claims that it needs. To have it do so for your own type of item, write
 `claim never panics` in your function that makes the calls. If it places items, write
-`claim never panics except [slots.out_of_ids]`. The stricter `must not panic` rejects most of the calls
-even so.
+`claim never panics except [slots.out_of_ids]`, whichever other calls it makes. The stricter
+`must not panic` rejects most of the calls even so.
+
+Reading an item through `get` leaves your release nothing to prove. Changing one in place has it prove
+the row's claims again, and in a function with dozens of calls it may give up, even if you claim nothing.
+If so, make the change in a small function of its own, which needs no claim:
+`if edit row.get(slot) is some(item) { item = value }`.
 
 ## What's only tested
 
 - That a program in another project can be released, with the example above or with every call on six
   kinds of item.
+- That such a program can be released with the claim above. Every public call is tried with any row and
+  arguments, for one type of the program's own, both just after placing and after dozens of calls.
+  Examples cover text, items that can't be copied, and a function that places nothing.
 - The defaults for `width` and `prefer`, apart from that of a drag's push, and the refusals' messages.
 - That a plan outlives an unrelated change, and that a placement's outlives a change of item.
 - That an item whose value is changed in place is still the same item to a plan.

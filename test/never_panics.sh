@@ -20,6 +20,22 @@ is_released "many calls" '.b.cc#' "$own_type" "$advice" "$many_calls"
 
 is_released "many calls, and then a lookup" '.c.cc#' "$own_type" "$advice" "$many_calls$lookup"
 
+# This is README.md's way to change an item in a function with dozens of calls.
+rename='
+fn rename(edit row: Row<Item>, slot: Int, name: Str) {
+  if edit row.get(slot) is some(item) { item = named(name) }
+}'
+
+calls=$many_calls
+for _ in $(seq 10); do
+  calls=$calls'
+  rename(edit row, 1, "z")
+  row.undo(row.drag(1, 0))
+  row.undo(row.resize(1, 2))'
+done
+
+is_released "edits in a function of their own" '.z.cc#' "$own_type$rename" "$advice" "$calls"
+
 is_released "no placing, and no exception" '.aa...' "$own_type" 'claim never panics' '
   row.undo(row.drag(1, 3))
   row.resize(1, 2)'
