@@ -74,3 +74,16 @@ test "a plan that has been altered is refused" {
   expect row.apply(altered, 'X') fails :stale_plan
   expect picture_of(row) == "a..."
 }
+
+test "a plan that a drag made stale applies again once the drag is undone" {
+  var row = row_of("ab..")
+  plan = row.preview(0)
+  drag = row.drag(1, 3)
+  expect picture_of(row) == "a..b"
+  expect row.apply(plan, 'x') fails :stale_plan
+  expect picture_of(row) == "a..b"
+
+  row.undo(drag)
+  row.apply(plan, 'x')
+  expect picture_of(row) == "xab."
+}

@@ -114,3 +114,12 @@ test "a plan is stale if its ids are missing, left over or in another order" {
   expect row.undo(ChangePlan { ..plan, item_ids }) fails :stale_plan
   expect picture_of(row) == "bca"
 }
+
+test "a resize's preview outlives a new item, and a change of value in one that it pushes" {
+  var row = row_of("ab...")
+  plan = row.preview_resize(0, 2)
+  row.place('c', 4)
+  if edit row.get(1) is some(item) { item = 'z' }
+  row.apply_change(plan)
+  expect picture_of(row) == "aaz.c"
+}

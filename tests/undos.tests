@@ -206,3 +206,51 @@ test "a drag past very many, very wide items is undone" {
   expect row.undo(plan).size == count - 1
   for number in 0..count { expect row.get(number * width) == number }
 }
+
+test "a stack of changes among walls is undone last first, and then applied again" {
+  var row = row_of("ab.#c.|d..")
+  first = row.drag(0, 4)
+  expect picture_of(row) == ".b.#ac|d.."
+  second = row.resize(1, 3)
+  expect picture_of(row) == "bbb#ac|d.."
+  expect row.drag(6, 5) fails :no_room
+  expect picture_of(row) == "bbb#ac|d.."
+  third = row.drag(4, 6)
+  expect picture_of(row) == "bbb#.c|ad."
+
+  row.undo(third)
+  expect picture_of(row) == "bbb#ac|d.."
+  row.undo(second)
+  expect picture_of(row) == ".b.#ac|d.."
+  row.undo(first)
+  expect picture_of(row) == "ab.#c.|d.."
+
+  for plan in [first, second, third] { row.apply_change(plan) }
+  expect picture_of(row) == "bbb#.c|ad."
+}
+
+test "separate changes can be undone oldest first" {
+  var row = row_of("ab..#cd.")
+  resize = row.resize(0, 2)
+  drag = row.drag(5, 6)
+  expect picture_of(row) == "aab.#dc."
+  row.undo(resize)
+  expect picture_of(row) == "ab..#dc."
+  row.undo(drag)
+  expect picture_of(row) == "ab..#cd."
+}
+
+test "growing to fill the longest row is undone" {
+  middle = 1 << 55
+  var row = Row<Char>.new(1 << 56)
+  row.place('a', middle)
+  row.place('b', middle + 1)
+  last = row.size - 1
+  plan = row.resize(middle, last)
+  expect row.items() == [Span { start: 0, width: last }, Span { start: last, width: 1 }]
+  expect row.get(0) == 'a' and row.get(last) == 'b'
+
+  expect row.undo(plan) == [Move { from: last, to: middle + 1, width: 1 }]
+  expect row.items() == [Span { start: middle, width: 1 }, Span { start: middle + 1, width: 1 }]
+  expect row.get(middle) == 'a' and row.get(middle + 1) == 'b'
+}
