@@ -220,8 +220,8 @@ A *legal* push keeps the items in order, takes none across a wall, and moves no 
 - Assigning through `get` changes only that item's value. `remove` returns what `get` would have, and
   takes out only that item.
 
-The claims are in slots.stet, rearrange.stet and undo.stet, and their terms are defined at the end of
-those files and in layout/rules.stet. Those about several calls are in proved.stet.
+The claims are in slots.stet and rearrange.stet, and their terms are defined in terms.stet and
+layout/rules.stet. Those about several calls are in proved.stet.
 
 **Where the proofs stop.** Each is checked for rows of Int, of Text or of both, though the code that
 finds and makes a push never sees an item's value. They assume the standard library's claims, and that

@@ -1,5 +1,5 @@
-// Changes the slots of an item that's already in the row. The item is lifted out, the others are
-// pushed as they would be for a new one, and it's put down again.
+// The calls that change the slots of an item that's already in the row: a drag, a resize, and the
+// undo of either. Each lifts the item out, moves the others, and puts it down again.
 
 part of slots
 
@@ -261,164 +261,65 @@ pub fn Row.nearest_drag_fit(self, slot: Int, to: Int, prefer: Direction = :right
   nearest_start(lifted(@blocks, index), to, @blocks[index].width, prefer) else fail :no_room
 }
 
-// Finds the index of the block that fills a slot, if that's an item.
-fn Row.item_on(self, slot: Int) -> Size? {
-  claim if result is some(found) { found < @blocks.size }
-  claim every i, block in @blocks {
-    (result == i) == (not block.is_wall and block.start <= slot < block.end())
+// Undoes a plan that was carried out, which needn't be the latest, and returns the other items'
+// moves. It fails with :stale_plan unless its very items are where it left them, and a drag or a
+// resize could have had its slots. Otherwise it fails with :on_wall if a wall blocks any item's way
+// back, or with :on_item if only items do.
+pub fn Row.undo(edit self, plan: ChangePlan) -> ignorable List<Move> fails Refusal {
+  claim never panics
+  claim terminates
+  claim if fails { identical(self, old self) }
+  claim if not (old self).matches(plan) {
+    fails :stale_plan
+  } else if (old self).has_wall_in_way_back(plan) {
+    fails :on_wall
+  } else if fails {
+    fails :on_item
   }
 
-  index = try covering(@blocks, slot)
-  if @blocks[index].is_wall { none } else { index }
-}
-
-// Says whether this very item fills exactly these slots.
-fn Row.has_item(self, id: ItemId, slots: Span) -> Bool {
-  claim result == any i in 0..@blocks.size { @blocks[i].span() == slots and @entries[i]?.id == id }
-
-  index = @item_on(slots.start) else return false
-  @blocks[index].span() == slots and @id_at(index) == id
-}
-
-// The ids of the item at `index`, and then of those that a push moves once it's lifted, in turn.
-// A caller's release may check this and `id_at` on their own, so each says all that it needs.
-fn Row.list_ids(self, index: Size, push: Push) -> List<ItemId> {
-  proved require index < @blocks.size and not @blocks[index].is_wall
-  proved require push.first <= push.split <= push.last < @blocks.size
-  proved require every i in push.first..push.last { not @blocks.without(index)[i].is_wall }
-  claim result.size == 1 + push.count() and result[0] == @entries[index]?.id
-  claim every turn in 0..push.count() {
-    result[1 + turn] == @entries.without(index)[mover(push, turn)]?.id
-  }
-
-  List.filled_by(1 + push.count(), n => {
-    if n == 0 { return @id_at(index) }
-    among_others = mover(push, n - 1)
-    @id_at(if among_others < index { among_others } else { among_others + 1 })
-  })
-}
-
-fn Row.id_at(self, index: Int) -> ItemId {
-  proved require 0 <= index < @blocks.size and not @blocks[index].is_wall
-
-  @entries[index]?.id else panic("only an item is moved")
-}
-
-// The blocks that are left when one is lifted out.
-fn lifted(blocks: [Block], index: Size) -> List<Block> {
-  proved require is_layout(blocks) and index < blocks.size and not blocks[index].is_wall
-  claim result == blocks.without(index) and growth.is_lifted(result, blocks[index].span(), index)
-
-  var others = copy blocks
-  others.remove(index)
-  others
-}
-
-// `item` has been lifted from among the others, at `index`.
-fn find_resize(others: [Block], item: Span, index: Size, width: Int, prefer: Direction) -> Landing
-    fails Refusal {
-  proved require growth.is_lifted(others, item, index)
+  claim succeeds == (old self).can_undo(plan, turned_around(plan.moves))
   claim if succeeds {
-    result.spot.width == width
-      and width > 0
-      and result.push.split == index
-      and search.is_push(others, result.spot, result.push)
+    takes_back(result, plan.moves) and @is_after_undoing(old self, plan, result)
   }
 
-  claim if succeeds and width <= item.width {
-    result.push.count() == 0
-      and result.spot.start == if prefer == :left { item.end() - width } else { item.start }
+  claim if succeeds { @has_each_in_place(old self, plan) } by {
+    each_is_in_place(old self, self, plan, result)
   }
 
-  claim if succeeds and width > item.width { includes(result.spot, item) }
-  claim if width > item.width {
-    every other: List<Block> {
-      every slots: Span {
-        if slots.width == width and is_way_to_grow(others, other, item, index, slots) {
-          succeeds and growth_proofs.is_as_good(others, result, other, slots, prefer)
-        }
-      }
-    }
+  claim if succeeds { @has_moved_only(old self, plan.item_ids) } by {
+    undo_moves_only_its_items(old self, self, plan, result)
   }
 
-  if width < 1 { fail :too_narrow }
-  if width > item.width {
-    best = best_growth(others, item, index, width - item.width, prefer)
-    prove every other: List<Block> {
-      every slots: Span {
-        if slots.width == width and is_way_to_grow(others, other, item, index, slots) {
-          best is some(found) and growth_proofs.is_as_good(others, found, other, slots, prefer)
-        }
-      }
-    } by {
-      growth_proofs.nothing_is_better(others, item, index, best, other, slots, prefer)
-    }
-
-    return best else fail :no_room
+  // It can't be undone again, unless it changes nothing.
+  claim if succeeds and plan.old_slots != plan.new_slots { not @is_as_left(plan) } by {
+    item_has_left(old self, self, plan, result)
   }
 
-  start = if prefer == :left { item.end() - width } else { item.start }
-  Landing { spot: Span { start, width }, push: Push { first: index, split: index, last: index } }
-}
-
-// Repeats the request that a plan was made for. One that keeps the width is taken as a drag, since
-// a resize to the same width has the plan of a drag to the same start.
-fn find_again(others: [Block], index: Size, plan: ChangePlan) -> Landing fails Refusal {
-  proved require growth.is_lifted(others, plan.old_slots, index) and others[0].end() == 0
-
-  if plan.new_slots.width == plan.old_slots.width {
-    Landing { spot: plan.new_slots, push: find_push(others, plan.new_slots, plan.prefer) }
-  } else {
-    find_resize(others, plan.old_slots, index, plan.new_slots.width, plan.prefer)
+  // If nothing has happened since the plan was carried out, the row is as it was before that.
+  claim every earlier: Row<T> {
+    if (old self).is_after_changing(earlier, plan) { succeeds and identical(self, earlier) }
+  } by {
+    can_be_undone(earlier, old self, plan, turned_around(plan.moves))
   }
-}
 
-// The plan is for the item on this slot. Once that's lifted, the moves make room on its new slots.
-spec fn Row.can_follow(self, slot: Int, plan: ChangePlan) -> Bool {
-  item = @item_on(slot) else return false
-  plan.old_slots == @blocks[item].span()
-    and @is_as_found(plan)
-    and make_room(@blocks.without(item), plan.moves, plan.new_slots)
-}
+  index = @item_on(plan.new_slots.start) else fail :stale_plan
+  if not @is_as_left(plan) { fail :stale_plan }
 
-// Each of the plan's items is where the plan found it.
-spec fn Row.is_as_found(self, plan: ChangePlan) -> Bool {
-  plan.item_ids.size == 1 + plan.moves.size
-    and @has_item(plan.item_ids[0], plan.old_slots)
-    and every turn, move in plan.moves {
-      @has_item(plan.item_ids[1 + turn], Span { start: move.from, width: move.width })
-    }
-}
+  spot = plan.old_slots
+  if spot.width < 1 or spot.end() > @size { fail :stale_plan }
+  if not is_drag_or_resize(spot, plan.new_slots) { fail :stale_plan }
 
-// The preview of the request that a plan was made for. Only claims call this.
-fn Row.preview_again(self, plan: ChangePlan) -> ChangePlan fails Refusal {
-  if plan.new_slots.width == plan.old_slots.width {
-    @preview_drag(plan.old_slots.start, plan.new_slots.start, plan.prefer)
-  } else {
-    @preview_resize(plan.old_slots.start, plan.new_slots.width, plan.prefer)
-  }
-}
+  moves = turned_around(plan.moves)
+  var blocks = make_moves(lifted(@blocks, index), moves) else fail @obstacle(plan)
+  run = in_the_way(blocks, spot)
+  if run.low < run.high { fail @obstacle(plan) }
 
-// This row is `before` with the value from the plan's old slots on its new ones. The other items
-// have kept their values, widths and order, and have made just the plan's moves. If the item's
-// width has changed, it has only gained or only lost slots, and has passed nothing.
-spec fn Row.is_after_changing(self, before: Row<T>, plan: ChangePlan) -> Bool {
-  from = before.item_on(plan.old_slots.start) else return false
-  to = @item_on(plan.new_slots.start) else return false
-  @size == before.size
-    and @next_id == before.next_id
-    and before.can_follow(plan.old_slots.start, plan)
-    and @blocks[to].span() == plan.new_slots
-    and is_drag_or_resize(plan.old_slots, plan.new_slots)
-    and (plan.new_slots.width == plan.old_slots.width or to == from)
-    and @blocks.without(to) == after_moves(before.blocks.without(from), plan.moves)
-    and identical(@entries[to], before.entries[from])
-    and identical(@entries.without(to), before.entries.without(from))
-}
+  // Only a dragged item may pass anything, and a drag keeps its width.
+  if run.low != index and spot.width != plan.new_slots.width { fail @obstacle(plan) }
 
-// Every wall, and every item that doesn't have one of these ids, is just as it was in `before`.
-spec fn Row.has_moved_only(self, before: Row<T>, ids: [ItemId]) -> Bool {
-  every i, block in before.blocks {
-    (before.entries[i] is some(entry) and ids.has(entry.id)) or @holds(block, before.entries[i])
-  }
+  blocks.insert(run.low, Block { start: spot.start, width: spot.width, is_wall: false })
+  @blocks = blocks
+  entry = @entries.remove(index)
+  @entries.insert(run.low, entry)
+  moves
 }

@@ -1,9 +1,12 @@
 // A row of numbered slots with meaningful vacancies, such as a preset bank or a shelf plan. Placing
 // an item on slots that are taken pushes as few of its neighbors as possible out of the way.
+//
+// This file has the row, and its calls for walls, placing and looking up. Those for dragging,
+// resizing and undoing are in rearrange.stet.
 
 pub module
 
-part rearrange, undo, id_proofs
+part rearrange, rearrange_helpers, rearrange_proofs, terms
 
 import ./layout/fit { nearest_start }
 import ./layout/fit_proofs
@@ -318,6 +321,17 @@ pub fn Row.walls(self) -> List<Span> {
   @blocks[1..@blocks.size - 1].filter(block => block.is_wall).map(block => block.span())
 }
 
+// Finds the index of the block that fills a slot, if that's an item.
+fn Row.item_on(self, slot: Int) -> Size? {
+  claim if result is some(found) { found < @blocks.size }
+  claim every i, block in @blocks {
+    (result == i) == (not block.is_wall and block.start <= slot < block.end())
+  }
+
+  index = try covering(@blocks, slot)
+  if @blocks[index].is_wall { none } else { index }
+}
+
 // Checks a caller's numbers.
 fn Row.spot(self, at: Int, width: Int, least_width: Size) -> Span fails Refusal {
   if width < least_width { fail :too_narrow }
@@ -350,36 +364,4 @@ fn find_push(blocks: [Block], spot: Span, prefer: Direction) -> Push fails Refus
   }
 
   best else fail :no_room
-}
-
-// Why nothing could go on these slots, even if the row had no items.
-spec fn Row.objection(self, at: Int, width: Int, least_width: Size) -> Refusal? {
-  if width < least_width { return :too_narrow }
-  if at < 0 or at + width > @size { return :outside_row }
-  spot = Span { start: at, width }
-  if any block in @blocks { block.is_wall and overlaps(block, spot) } { :on_wall } else { none }
-}
-
-// This row is `before` with a wall on the spot, which is added unless it was there already.
-spec fn Row.is_after_walling(self, before: Row<T>, spot: Span) -> Bool {
-  wall = Block { start: spot.start, width: spot.width, is_wall: true }
-  if before.blocks.has(wall) { return identical(self, before) }
-  @size == before.size and any index in 0..@blocks.size {
-    @blocks[index] == wall
-      and @blocks.without(index) == before.blocks
-      and identical(@entries.without(index), before.entries)
-  }
-}
-
-// This row is `before` with a new item on the spot. The others have kept their values, widths and
-// order, and have made just these moves, which take them no further than they have to go.
-spec fn Row.is_after_placing(self, before: Row<T>, value: T, spot: Span, made: [Move]) -> Bool {
-  index = covering(@blocks, spot.start) else return false
-  @blocks[index].span() == spot
-    and @entries[index] is some(entry)
-    and identical(entry.value, value)
-    and entry.id == before.next_id
-    and identical(@entries.without(index), before.entries)
-    and @blocks.without(index) == after_moves(before.blocks, made)
-    and make_room(before.blocks, made, spot)
 }
