@@ -63,15 +63,7 @@ pub fn Row.preview_drag(self, slot: Int, to: Int, prefer: Direction? = none) -> 
   prove is_clearing(others, others, old_slots) and rules.count_moved(others, others) == 0
   new_slots = @spot(to, old_slots.width, least_width: 1)
   push = find_push(others, new_slots, way)
-  plan = ChangePlan {
-    old_slots,
-    new_slots,
-    prefer: way,
-    moves: list_moves(others, new_slots, push),
-    item_ids: @list_ids(index, push),
-  }
-
-  proof push_proofs.push_makes_room(others, new_slots, push, plan.moves)
+  plan = @plan_change(index, others, new_slots, push, way)
   proof push_proofs.moves_are_counted(others, new_slots, push, plan.moves, way)
   plan
 }
@@ -136,15 +128,7 @@ pub fn Row.preview_resize(self, slot: Int, width: Int, prefer: Direction = :righ
   others = lifted(@blocks, index)
   proof fit_proofs.lifting_frees_its_slots(@blocks, index, @size)
   Landing { spot, push } = find_resize(others, old_slots, index, width, prefer)
-  plan = ChangePlan {
-    old_slots,
-    new_slots: spot,
-    prefer,
-    moves: list_moves(others, spot, push),
-    item_ids: @list_ids(index, push),
-  }
-
-  proof push_proofs.push_makes_room(others, spot, push, plan.moves)
+  plan = @plan_change(index, others, spot, push, prefer)
   proof turn_proofs.moves_work_in_turn(others, spot, push, plan.moves)
   prove push_proofs.is_outcome(others, after_moves(others, plan.moves), spot, push)
   plan
@@ -175,8 +159,7 @@ pub fn Row.apply_change(edit self, plan: ChangePlan) fails Refusal {
 
   push_and_insert(edit blocks, spot, push)
   @blocks = blocks
-  entry = @entries.remove(index)
-  @entries.insert(push.split, entry)
+  move_entry(edit @entries, index, push.split)
 
   spec others = (old @blocks).without(index)
   proof push_proofs.push_makes_room(others, spot, push, plan.moves)
@@ -256,9 +239,8 @@ pub fn Row.nearest_drag_fit(self, slot: Int, to: Int, prefer: Direction = :right
   }
 
   index = @item_on(slot) else fail :no_item
-  target = @slot(to) else fail :outside_row
-  if target is :wall(_) { fail :on_wall }
-  nearest_start(lifted(@blocks, index), to, @blocks[index].width, prefer) else fail :no_room
+  aim = @aim(to)
+  nearest_start(lifted(@blocks, index), aim, @blocks[index].width, prefer) else fail :no_room
 }
 
 // Undoes a plan that was carried out, which needn't be the latest, and returns the other items'
@@ -319,7 +301,6 @@ pub fn Row.undo(edit self, plan: ChangePlan) -> ignorable List<Move> fails Refus
 
   blocks.insert(run.low, Block { start: spot.start, width: spot.width, is_wall: false })
   @blocks = blocks
-  entry = @entries.remove(index)
-  @entries.insert(run.low, entry)
+  move_entry(edit @entries, index, run.low)
   moves
 }

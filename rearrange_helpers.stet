@@ -12,6 +12,15 @@ fn lifted(blocks: [Block], index: Size) -> List<Block> {
   others
 }
 
+// Has an item's entry follow its block to a new index. This isn't a method, because the row's
+// claims don't hold until it's done.
+fn move_entry<T: Owned>(edit entries: List<Entry<T>?>, from: Size, to: Size) {
+  proved require from < entries.size and to < entries.size
+
+  entry = entries.remove(from)
+  entries.insert(to, entry)
+}
+
 // `item` has been lifted from among the others, at `index`.
 fn find_resize(others: [Block], item: Span, index: Size, width: Int, prefer: Direction) -> Landing
     fails Refusal {
@@ -69,6 +78,31 @@ fn find_again(others: [Block], index: Size, plan: ChangePlan) -> Landing fails R
   } else {
     find_resize(others, plan.old_slots, index, plan.new_slots.width, plan.prefer)
   }
+}
+
+// The plan that takes the item at `index` to a spot, which the push clears among the others.
+fn Row.plan_change(
+  self,
+  index: Size,
+  others: [Block],
+  spot: Span,
+  push: Push,
+  prefer: Direction,
+) -> ChangePlan {
+  proved require index < @blocks.size and not @blocks[index].is_wall
+  proved require others == @blocks.without(index) and is_layout(others)
+  proved require spot.width > 0 and search.is_push(others, spot, push)
+
+  plan = ChangePlan {
+    old_slots: @blocks[index].span(),
+    new_slots: spot,
+    prefer,
+    moves: list_moves(others, spot, push),
+    item_ids: @list_ids(index, push),
+  }
+
+  proof push_proofs.push_makes_room(others, spot, push, plan.moves)
+  plan
 }
 
 // The ids of the item at `index`, and then of those that a push moves once it's lifted, in turn.

@@ -247,9 +247,7 @@ pub fn Row.nearest_fit(self, at: Int, width: Int = 1, prefer: Direction = :right
   }
 
   if width < 1 { fail :too_narrow }
-  slot = @slot(at) else fail :outside_row
-  if slot is :wall(_) { fail :on_wall }
-  nearest_start(@blocks, at, width, prefer) else fail :no_room
+  nearest_start(@blocks, @aim(at), width, prefer) else fail :no_room
 }
 
 // Takes out the item that fills a slot, if one does. Its slots become vacant, and nothing moves.
@@ -263,8 +261,7 @@ pub fn Row.remove(edit self, slot: Int) -> T? {
       and identical(@entries, (old @entries).without(gone))
   }
 
-  index = try covering(@blocks, slot)
-  if @blocks[index].is_wall { return none }
+  index = try @item_on(slot)
   @blocks.remove(index)
   Entry { value, .. } = try @entries.remove(index)
   value
@@ -332,13 +329,21 @@ fn Row.item_on(self, slot: Int) -> Size? {
   if @blocks[index].is_wall { none } else { index }
 }
 
-// Checks a caller's numbers.
+// Checks the slot that a nearest fit is aimed at.
+fn Row.aim(self, at: Int) -> Size fails Refusal {
+  slot = @slot(at) else fail :outside_row
+  if slot is :wall(_) { fail :on_wall }
+  at
+}
+
+// Checks a caller's numbers, which can be any Ints, so that a Span can hold them.
 fn Row.spot(self, at: Int, width: Int, least_width: Size) -> Span fails Refusal {
   if width < least_width { fail :too_narrow }
   if at < 0 or at > @size - width { fail :outside_row }
   Span { start: at, width }
 }
 
+// Finds the best push that clears a spot, or says why there's none.
 fn find_push(blocks: [Block], spot: Span, prefer: Direction) -> Push fails Refusal {
   proved require is_layout(blocks) and blocks[0].end() == 0
   claim if succeeds { spot.width > 0 and search.is_push(blocks, spot, result) }
@@ -350,6 +355,8 @@ fn find_push(blocks: [Block], spot: Span, prefer: Direction) -> Push fails Refus
     }
   }
 
+  // `Row.spot` has to check these two before it can make a Span. They're checked here too, because
+  // `apply` and `apply_change` take theirs from a plan, which may be altered or for a longer row.
   if spot.width < 1 { fail :too_narrow }
   if spot.end() > blocks[blocks.size - 1].start { fail :outside_row }
   run = in_the_way(blocks, spot)
