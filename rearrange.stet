@@ -22,6 +22,8 @@ pub fn Row.preview_drag(self, slot: Int, to: Int, prefer: Direction? = none) -> 
     fails Refusal {
   claim never panics
   claim if @item_on(slot) is none { fails :no_item }
+
+  // The plan is for what was asked, and its moves make room there.
   claim if succeeds {
     @can_follow(slot, result)
       and result.new_slots.start == to
@@ -29,6 +31,7 @@ pub fn Row.preview_drag(self, slot: Int, to: Int, prefer: Direction? = none) -> 
       and result.prefer == (prefer else if to > result.old_slots.start { :left } else { :right })
   }
 
+  // An item can always stay where it is.
   claim if @item_on(slot) is some(item) and to == @blocks[item].start {
     succeeds and result.moves.is_empty()
   }
@@ -73,10 +76,13 @@ pub fn Row.preview_drag(self, slot: Int, to: Int, prefer: Direction? = none) -> 
 pub fn Row.preview_resize(self, slot: Int, width: Int, prefer: Direction = :right) -> ChangePlan
     fails Refusal {
   claim never panics
+
+  // The plan is for what was asked, and its moves make room there.
   claim if succeeds {
     @can_follow(slot, result) and result.new_slots.width == width and result.prefer == prefer
   }
 
+  // When it's refused, and why.
   claim if @item_on(slot) is some(item) {
     if width < 1 {
       fails :too_narrow
@@ -143,8 +149,12 @@ pub fn Row.apply_change(edit self, plan: ChangePlan) fails Refusal {
   claim if (old self).preview_again(plan) returns fresh { succeeds == (plan == fresh) }
   claim if (old self).preview_again(plan) fails _ { fails }
   claim if fails { fails :stale_plan and identical(self, old self) }
+
+  // Where it leaves every item and wall. A plan that goes nowhere changes nothing.
   claim if succeeds { @is_after_changing(old self, plan) }
   claim if plan.new_slots == plan.old_slots { identical(self, old self) }
+
+  // It moves no item that the plan isn't for. This goes by id, and `is_after_changing` by position.
   claim if succeeds { @has_moved_only(old self, plan.item_ids) } by {
     change_moves_only_its_items(old self, self, plan)
   }
@@ -158,12 +168,10 @@ pub fn Row.apply_change(edit self, plan: ChangePlan) fails Refusal {
   if @list_ids(index, push) != plan.item_ids { fail :stale_plan }
 
   push_and_insert(edit blocks, spot, push)
-  @blocks = blocks
-  move_entry(edit @entries, index, push.split)
-
-  spec others = (old @blocks).without(index)
+  spec others = @blocks.without(index)
   proof push_proofs.push_makes_room(others, spot, push, plan.moves)
   proof turn_proofs.moves_work_in_turn(others, spot, push, plan.moves)
+  @put_down(blocks, index, push.split)
 }
 
 // Previews a drag and applies it in one call, and returns the plan that it carried out.
@@ -173,6 +181,8 @@ pub fn Row.drag(edit self, slot: Int, to: Int, prefer: Direction? = none) -> ign
   claim terminates
   claim if fails { identical(self, old self) }
   claim if succeeds { @is_after_changing(old self, result) }
+
+  // It answers as its preview does, so all that's claimed of that holds here too.
   claim if (old self).preview_drag(slot, to, prefer) returns shown { succeeds and result == shown }
   claim if (old self).preview_drag(slot, to, prefer) fails why { fails given and given == why }
 
@@ -192,6 +202,8 @@ pub fn Row.resize(
   claim terminates
   claim if fails { identical(self, old self) }
   claim if succeeds { @is_after_changing(old self, result) }
+
+  // It answers as its preview does, so all that's claimed of that holds here too.
   claim if (old self).preview_resize(slot, width, prefer) returns shown {
     succeeds and result == shown
   }
@@ -251,6 +263,8 @@ pub fn Row.undo(edit self, plan: ChangePlan) -> ignorable List<Move> fails Refus
   claim never panics
   claim terminates
   claim if fails { identical(self, old self) }
+
+  // Which refusal it gives.
   claim if not (old self).matches(plan) {
     fails :stale_plan
   } else if (old self).has_wall_in_way_back(plan) {
@@ -259,20 +273,26 @@ pub fn Row.undo(edit self, plan: ChangePlan) -> ignorable List<Move> fails Refus
     fails :on_item
   }
 
+  // When it succeeds, what it returns, and where that leaves every item and wall.
   claim succeeds == (old self).can_undo(plan, turned_around(plan.moves))
   claim if succeeds {
     takes_back(result, plan.moves) and @is_after_undoing(old self, plan, result)
   }
 
-  claim if succeeds { @has_each_in_place(old self, plan) } by {
-    each_is_in_place(old self, self, plan, result)
-  }
-
+  // It moves no item that the plan isn't for. The claims above share `is_as_left` with the code, so
+  // only this one would notice if that mixed up two items.
   claim if succeeds { @has_moved_only(old self, plan.item_ids) } by {
     undo_moves_only_its_items(old self, self, plan, result)
   }
 
-  // It can't be undone again, unless it changes nothing.
+  // This is `is_after_undoing` again, item by item. A caller's own claims about `get` and `slot`
+  // may not be proved without it.
+  claim if succeeds { @has_each_in_place(old self, plan) } by {
+    each_is_in_place(old self, self, plan, result)
+  }
+
+  // It can't be undone again, unless it changes nothing. This too follows from the others, but it
+  // saves a caller's release a long search.
   claim if succeeds and plan.old_slots != plan.new_slots { not @is_as_left(plan) } by {
     item_has_left(old self, self, plan, result)
   }
@@ -300,7 +320,6 @@ pub fn Row.undo(edit self, plan: ChangePlan) -> ignorable List<Move> fails Refus
   if run.low != index and spot.width != plan.new_slots.width { fail @obstacle(plan) }
 
   blocks.insert(run.low, Block { start: spot.start, width: spot.width, is_wall: false })
-  @blocks = blocks
-  move_entry(edit @entries, index, run.low)
+  @put_down(blocks, index, run.low)
   moves
 }

@@ -12,13 +12,18 @@ fn lifted(blocks: [Block], index: Size) -> List<Block> {
   others
 }
 
-// Has an item's entry follow its block to a new index. This isn't a method, because the row's
-// claims don't hold until it's done.
-fn move_entry<T: Owned>(edit entries: List<Entry<T>?>, from: Size, to: Size) {
-  proved require from < entries.size and to < entries.size
+// Takes on the blocks in which the item from index `from` is now at `to`, and has its entry follow.
+fn Row.put_down(edit self, take blocks: List<Block>, from: Size, to: Size) {
+  proved require from < @blocks.size and not @blocks[from].is_wall
+  proved require is_layout(blocks) and 0 < to < blocks.size - 1 and not blocks[to].is_wall
+  proved require rules.is_rearranged(@blocks.without(from), blocks.without(to))
+  claim @size == old @size and @next_id == old @next_id and @blocks == old blocks
+  claim identical(@entries[to], (old @entries)[from])
+  claim identical(@entries.without(to), (old @entries).without(from))
 
-  entry = entries.remove(from)
-  entries.insert(to, entry)
+  @blocks = blocks
+  entry = @entries.remove(from)
+  @entries.insert(to, entry)
 }
 
 // `item` has been lifted from among the others, at `index`.

@@ -2,6 +2,7 @@
 
 part of slots
 
+// Each move is for one of the plan's items, so no other item moves.
 proof fn change_moves_only_its_items<T: Owned>(before: Row<T>, row: Row<T>, plan: ChangePlan) {
   require row.is_after_changing(before, plan)
   claim row.has_moved_only(before, plan.item_ids)
@@ -11,6 +12,7 @@ proof fn change_moves_only_its_items<T: Owned>(before: Row<T>, row: Row<T>, plan
   others_stay(before, row, from, to, plan.moves, plan.item_ids)
 }
 
+// The same goes for the moves back.
 proof fn undo_moves_only_its_items<T: Owned>(
   before: Row<T>,
   row: Row<T>,
@@ -43,7 +45,7 @@ proof fn others_stay<T: Owned>(
   require 0 <= from < before.blocks.size, 0 <= to < row.blocks.size
   require row.blocks.without(to) == after_moves(before.blocks.without(from), moves)
   require identical(row.entries.without(to), before.entries.without(from))
-  require given_move_proofs.is_rearranged(before.blocks.without(from), row.blocks.without(to))
+  require rules.is_rearranged(before.blocks.without(from), row.blocks.without(to))
   require rules.are_the_moves(before.blocks.without(from), row.blocks.without(to), moves)
   require before.entries[from] is some(entry) and ids.has(entry.id)
   require every move in moves { before.is_named(move.from, ids) }
@@ -68,6 +70,7 @@ spec fn Row.is_named(self, start: Int, ids: [ItemId]) -> Bool {
   }
 }
 
+// A block's index among the rest is the same before and after, which says where it ends up.
 proof fn each_is_in_place<T: Owned>(before: Row<T>, row: Row<T>, plan: ChangePlan, back: [Move]) {
   require takes_back(back, plan.moves), before.can_undo(plan, back)
   require row.is_after_undoing(before, plan, back)
@@ -99,12 +102,14 @@ proof fn each_is_in_place<T: Owned>(before: Row<T>, row: Row<T>, plan: ChangePla
   }
 }
 
+// No two items share an id, so one that's on its old slots isn't on its new ones too.
 proof fn item_has_left<T: Owned>(before: Row<T>, row: Row<T>, plan: ChangePlan, back: [Move]) {
   require before.is_as_left(plan), row.is_after_undoing(before, plan, back)
   require plan.old_slots != plan.new_slots
   claim not row.is_as_left(plan)
 }
 
+// A plan that has just been carried out can be undone, which gives the earlier row.
 proof fn can_be_undone<T: Owned>(earlier: Row<T>, row: Row<T>, plan: ChangePlan, back: [Move]) {
   require row.is_after_changing(earlier, plan), takes_back(back, plan.moves)
   claim row.can_undo(plan, back)
@@ -116,6 +121,7 @@ proof fn can_be_undone<T: Owned>(earlier: Row<T>, row: Row<T>, plan: ChangePlan,
   ids_follow_their_items(earlier, row, plan)
 }
 
+// Once a plan is carried out, each of its ids is where the plan leaves that item.
 proof fn ids_follow_their_items<T: Owned>(earlier: Row<T>, row: Row<T>, plan: ChangePlan) {
   require row.is_after_changing(earlier, plan)
   claim row.is_as_left(plan)

@@ -105,6 +105,8 @@ pub fn Row.add_wall(edit self, at: Int, width: Int = 1) fails Refusal {
   claim never panics
   claim if fails { identical(self, old self) }
   claim if succeeds { @is_after_walling(old self, Span { start: at, width }) }
+
+  // When it's refused, and why.
   claim if (old self).objection(at, width, 0) is some(refusal) {
     fails given and given == refusal
   } else if any block in old @blocks { overlaps(block, Span { start: at, width }) } {
@@ -145,6 +147,7 @@ pub fn Row.preview(self, at: Int, width: Int = 1, prefer: Direction = :right) ->
     }
   }
 
+  // When it's refused, and why.
   claim succeeds == can_clear(@blocks, at, width)
   claim if @objection(at, width, 1) is not none { fails }
   claim if fails given { given == (@objection(at, width, 1) else :no_room) }
@@ -198,11 +201,13 @@ pub fn Row.place(
   prefer: Direction = :right,
 ) -> ignorable List<Move> fails Refusal {
   claim never panics except [out_of_ids]
+  claim terminates
   claim if fails { identical(self, old self) }
   claim if succeeds {
     @is_after_placing(old self, old value, Span { start: at, width }, result)
   }
 
+  // The rest is what `preview` claims, of the row as it was.
   claim if at >= 0 and width >= 1 and at + width <= @size {
     every other: List<Block> {
       if is_clearing(old @blocks, other, Span { start: at, width }) {
@@ -211,7 +216,6 @@ pub fn Row.place(
     }
   }
 
-  claim terminates
   claim succeeds == can_clear(old @blocks, at, width)
   claim if (old self).objection(at, width, 1) is not none { fails }
   claim if fails given { given == ((old self).objection(at, width, 1) else :no_room) }
@@ -226,16 +230,20 @@ pub fn Row.place(
 pub fn Row.nearest_fit(self, at: Int, width: Int = 1, prefer: Direction = :right) -> Size
     fails Refusal {
   claim never panics
+
+  // The start works, and is between the same walls.
   claim if succeeds {
     share_walls(@blocks, at, result) and can_clear(@blocks, result, width)
   }
 
+  // If there's any such start, there's an answer, and it's at least as near.
   claim every other: Int {
     if share_walls(@blocks, at, other) and can_clear(@blocks, other, width) {
       succeeds and is_as_near(at, result, other, prefer)
     }
   }
 
+  // When it's refused, and why.
   claim if width < 1 {
     fails :too_narrow
   } else if @objection(at, 1, 1) is some(refusal) {

@@ -151,6 +151,7 @@ spec fn Row.has_each_in_place(self, before: Row<T>, plan: ChangePlan) -> Bool {
     }
 }
 
+// The row has this block, with this id and value in it.
 spec fn Row.holds(self, block: Block, entry: Entry<T>?) -> Bool {
   any i in 0..@blocks.size { @blocks[i] == block and identical(@entries[i], entry) }
 }

@@ -2,17 +2,8 @@
 // was made can be taken back. None of this is compiled.
 import ./geometry { Block, Move, is_in_order, is_layout }
 import ./rules {
-  after_moves, are_the_moves, can_each_be_made_once, is_move_of, is_named_by, can_be_made_in_turn,
-  takes_back,
-}
-
-// The same blocks in the same order, with the walls where they were.
-pub spec fn is_rearranged(before: [Block], after: [Block]) -> Bool {
-  after.size == before.size and is_in_order(after) and every i in 0..before.size {
-    after[i].width == before[i].width
-      and after[i].is_wall == before[i].is_wall
-      and (not before[i].is_wall or after[i].start == before[i].start)
-  }
+  after_moves, are_the_moves, can_be_made_in_turn, can_each_be_made_once, is_move_of, is_named_by,
+  is_rearranged, takes_back,
 }
 
 // The move names the item at an index, which hasn't moved yet, and keeps it between its neighbors.

@@ -1,9 +1,7 @@
 // Makes moves that come from a caller and not from a search, so each has to be checked.
 import ./geometry { Block, Move, covering, is_layout }
-import ./given_move_proofs {
-  has_clear_path, is_rearranged, next_has_clear_path, one_more_move, works_so_far,
-}
-import ./rules { after_moves, can_each_be_made_once, takes_back }
+import ./given_move_proofs { has_clear_path, next_has_clear_path, one_more_move, works_so_far }
+import ./rules { after_moves, can_each_be_made_once, is_rearranged, takes_back }
 
 // The moves that take these back, last first.
 pub fn turned_around(moves: [Move]) -> List<Move> {

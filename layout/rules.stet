@@ -2,14 +2,18 @@
 // depends on how a push is found. `after` leaves out the new item.
 import ./geometry { Block, Direction, Move, Span, is_in_order, overlaps }
 
-// Any legal way to clear a spot: the same blocks in the same order, with the walls where they were.
-pub spec fn is_clearing(before: [Block], after: [Block], spot: Span) -> Bool {
+// The same blocks in the same order, with the walls where they were.
+pub spec fn is_rearranged(before: [Block], after: [Block]) -> Bool {
   after.size == before.size and is_in_order(after) and every i in 0..before.size {
     after[i].width == before[i].width
       and after[i].is_wall == before[i].is_wall
       and (not before[i].is_wall or after[i].start == before[i].start)
-      and not overlaps(after[i], spot)
   }
+}
+
+// Any legal way to clear a spot.
+pub spec fn is_clearing(before: [Block], after: [Block], spot: Span) -> Bool {
+  is_rearranged(before, after) and every i in 0..before.size { not overlaps(after[i], spot) }
 }
 
 // How far a block moves. It's negative for a move to the left.
