@@ -63,7 +63,7 @@ pub fn Row.preview_drag(self, slot: Int, to: Int, prefer: Direction? = none) -> 
   back: Direction = if to > old_slots.start { :left } else { :right }
   way = prefer else back
 
-  prove is_clearing(others, others, old_slots) and rules.count_moved(others, others) == 0
+  proof push_proofs.staying_moves_nothing(others, old_slots)
   new_slots = @spot(to, old_slots.width, least_width: 1)
   push = find_push(others, new_slots, way)
   plan = @plan_change(index, others, new_slots, push, way)
@@ -136,7 +136,6 @@ pub fn Row.preview_resize(self, slot: Int, width: Int, prefer: Direction = :righ
   Landing { spot, push } = find_resize(others, old_slots, index, width, prefer)
   plan = @plan_change(index, others, spot, push, prefer)
   proof turn_proofs.moves_work_in_turn(others, spot, push, plan.moves)
-  prove push_proofs.is_outcome(others, after_moves(others, plan.moves), spot, push)
   plan
 }
 

@@ -1,4 +1,5 @@
-// The private code behind the calls in rearrange.stet.
+// The private code behind the calls in rearrange.stet. A caller's release may check one of these
+// functions on its own, so each says all that it needs in a `proved require`.
 
 part of slots
 
@@ -111,7 +112,6 @@ fn Row.plan_change(
 }
 
 // The ids of the item at `index`, and then of those that a push moves once it's lifted, in turn.
-// A caller's release may check this and `id_at` on their own, so each says all that it needs.
 fn Row.list_ids(self, index: Size, push: Push) -> List<ItemId> {
   proved require index < @blocks.size and not @blocks[index].is_wall
   proved require push.first <= push.split <= push.last < @blocks.size

@@ -20,9 +20,9 @@ import ./layout/growth_proofs
 import ./layout/moves { list_moves, mover, push_and_insert }
 import ./layout/push_proofs
 import ./layout/rules {
-  after_moves, can_each_be_made_once, splits_at, takes_back, can_clear, grows_as_well, includes,
-  is_as_near, is_clearing, is_no_better, is_vacant, is_way_to_grow, lists_each, make_room, meets,
-  share_walls, vacancies_around,
+  after_moves, can_clear, can_each_be_made_once, grows_as_well, includes, is_as_near, is_clearing,
+  is_no_better, is_vacant, is_way_to_grow, lists_each, make_room, meets, share_walls, splits_at,
+  takes_back, vacancies_around,
 }
 import ./layout/search { Push, best_push }
 import ./layout/turn_proofs

@@ -44,7 +44,7 @@ spec fn Row.is_as_found(self, plan: ChangePlan) -> Bool {
     }
 }
 
-// Says whether each of the plan's items is exactly where the plan leaves it.
+// Each of the plan's items is where the plan leaves it. `undo` runs this, so it isn't a `spec fn`.
 fn Row.is_as_left(self, plan: ChangePlan) -> Bool {
   plan.item_ids.size == 1 + plan.moves.size
     and @has_item(plan.item_ids[0], plan.new_slots)
@@ -61,8 +61,8 @@ spec fn Row.can_follow(self, slot: Int, plan: ChangePlan) -> Bool {
     and make_room(@blocks.without(item), plan.moves, plan.new_slots)
 }
 
-// The preview of the request that a plan was made for. Only claims call this.
-fn Row.preview_again(self, plan: ChangePlan) -> ChangePlan fails Refusal {
+// The preview of the request that a plan was made for.
+spec fn Row.preview_again(self, plan: ChangePlan) -> ChangePlan fails Refusal {
   if plan.new_slots.width == plan.old_slots.width {
     @preview_drag(plan.old_slots.start, plan.new_slots.start, plan.prefer)
   } else {

@@ -102,7 +102,10 @@ pub proof fn fit_can_be_cleared(
   start: Int,
   width: Int,
 ) {
-  require are_walls_around(blocks, slot, left, right), blocks.size <= 1 << 48
+  // A lemma's lists can be longer than code's, but `can_clear` needs the packed blocks in a List.
+  // The package's own proofs infer this limit, and a caller's release doesn't.
+  require blocks.size <= Size.max_items()
+  require are_walls_around(blocks, slot, left, right)
   require width >= 1, fits(blocks, left, right, split, start, width)
   claim share_walls(blocks, slot, start) and can_clear(blocks, start, width)
 
@@ -120,6 +123,7 @@ proof fn neighbors_give_order(blocks: [Block]) {
   claim is_in_order(blocks)
 }
 
+// The block at an index, once the items between the walls are packed against the spot.
 spec fn packed_block(
   blocks: [Block],
   left: Int,
@@ -130,7 +134,8 @@ spec fn packed_block(
 ) -> Block {
   block = blocks.get(index) else Block { start: 0, width: 0, is_wall: true }
   start = packed_start(blocks, spot, split, index)
-  if left < index < right and 0 <= start <= 1 << 56 { Block { ..block, start } } else { block }
+  is_size = 0 <= start <= Size.largest()  // A Block can't hold any other start.
+  if left < index < right and is_size { Block { ..block, start } } else { block }
 }
 
 // Any way to clear a spot between the walls splits their items somewhere.

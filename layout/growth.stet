@@ -85,7 +85,9 @@ fn smallest_push(
   prefer: Direction,
 ) -> Push? {
   proved require lefts.is_sorted() and rights.is_sorted()
-  proved require lefts.size <= split <= 1 << 48 and rights.size > 0
+
+  // `split` is an index, so adding a count to it still gives a Size.
+  proved require lefts.size <= split <= Size.max_items() and rights.size > 0
   claim if result is some(found) { has_room(lefts, rights, split, gain, found) }
   claim every rival: Push {
     if has_room(lefts, rights, split, gain, rival) {

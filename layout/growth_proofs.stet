@@ -30,7 +30,10 @@ pub proof fn nothing_is_better(
   spot: Span,
   prefer: Direction,
 ) {
-  require is_lifted(blocks, item, split), blocks.size <= 1 << 48
+  // A lemma's lists can be longer than code's, but these indexes have to fit in a Push.
+  // The package's own proofs infer this limit, and a caller's release doesn't.
+  require blocks.size <= Size.max_items()
+  require is_lifted(blocks, item, split)
   require is_way_to_grow(blocks, other, item, split, spot)
   require if best is some(found) {
     is_growth(blocks, item, split, spot.width - item.width, found)

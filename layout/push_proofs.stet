@@ -53,6 +53,12 @@ proof fn push_makes_its_moves(
   }
 }
 
+// A spot that's clear already needs no moves, so the best push for it has none.
+pub proof fn staying_moves_nothing(blocks: [Block], spot: Span) {
+  require is_layout(blocks), every block in blocks { not overlaps(block, spot) }
+  claim is_clearing(blocks, blocks, spot) and count_moved(blocks, blocks) == 0
+}
+
 // The push moves fewer items than `other` does, or as many with at least as many the preferred way.
 pub spec fn is_as_good(blocks: [Block], other: [Block], push: Push, prefer: Direction) -> Bool {
   count_moved(blocks, other) > push.count()

@@ -1,5 +1,6 @@
-// What the package promises about a push, in terms of the blocks before and after it. Nothing here
-// depends on how a push is found. `after` leaves out the new item.
+// The terms in which the package makes its promises about where blocks stand. In order, they cover
+// pushing, undoing, growing, the nearest fit and listing. Nothing here depends on how an answer is
+// found. `before` and `after` leave out the item that's placed, dragged or resized.
 import ./geometry { Block, Direction, Move, Span, is_in_order, overlaps }
 
 // The same blocks in the same order, with the walls where they were.
@@ -14,6 +15,13 @@ pub spec fn is_rearranged(before: [Block], after: [Block]) -> Bool {
 // Any legal way to clear a spot.
 pub spec fn is_clearing(before: [Block], after: [Block], spot: Span) -> Bool {
   is_rearranged(before, after) and every i in 0..before.size { not overlaps(after[i], spot) }
+}
+
+// The slots are in the row, and there's some legal way to clear them.
+pub spec fn can_clear(blocks: [Block], start: Int, width: Int) -> Bool {
+  right_end = blocks.last() else return false
+  if start < 0 or width < 1 or start + width > right_end.start { return false }
+  any other: List<Block> { is_clearing(blocks, other, Span { start, width }) }
 }
 
 // How far a block moves. It's negative for a move to the left.
@@ -103,6 +111,20 @@ pub spec fn make_room(before: [Block], moves: [Move], spot: Span) -> Bool {
     and are_the_moves(before, after, moves)
 }
 
+// Going from `before` to `other` takes more moves than these, or as many with no more of them in
+// the preferred direction.
+pub spec fn is_no_better(
+  before: [Block],
+  other: [Block],
+  moves: [Move],
+  prefer: Direction,
+) -> Bool {
+  preferred = moves.count(move => goes(move.to - move.from, prefer))
+  count_moved(before, other) > moves.size
+    or (count_moved(before, other) == moves.size
+      and count_going(before, other, prefer) <= preferred)
+}
+
 // The moves can be made one at a time, and each takes a different item somewhere new.
 pub spec fn can_each_be_made_once(before: [Block], moves: [Move]) -> Bool {
   can_be_made_in_turn(before, moves) and are_the_moves(before, after_moves(before, moves), moves)
@@ -121,20 +143,6 @@ pub spec fn takes_back(back: [Move], moves: [Move]) -> Bool {
     made = moves[moves.size - 1 - turn]
     move.from == made.to and move.to == made.from and move.width == made.width
   }
-}
-
-// Going from `before` to `other` takes more moves than these, or as many with no more of them in
-// the preferred direction.
-pub spec fn is_no_better(
-  before: [Block],
-  other: [Block],
-  moves: [Move],
-  prefer: Direction,
-) -> Bool {
-  preferred = moves.count(move => goes(move.to - move.from, prefer))
-  count_moved(before, other) > moves.size
-    or (count_moved(before, other) == moves.size
-      and count_going(before, other, prefer) <= preferred)
 }
 
 pub spec fn includes(outer: Span, inner: Span) -> Bool {
@@ -201,13 +209,6 @@ pub spec fn is_vacant(blocks: [Block], slot: Int) -> Bool {
 // How many of a row's first `size` slots are vacant, and between the same walls as this one.
 pub spec fn vacancies_around(blocks: [Block], slot: Int, size: Int) -> Int {
   range_list(0, size).count(other => is_vacant(blocks, other) and share_walls(blocks, slot, other))
-}
-
-// The slots are in the row, and there's some legal way to clear them.
-pub spec fn can_clear(blocks: [Block], start: Int, width: Int) -> Bool {
-  right_end = blocks.last() else return false
-  if start < 0 or width < 1 or start + width > right_end.start { return false }
-  any other: List<Block> { is_clearing(blocks, other, Span { start, width }) }
 }
 
 // `start` is nearer to the slot than `other` is, or as near and no less in the preferred direction.
