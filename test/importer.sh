@@ -1,15 +1,7 @@
 #!/bin/sh
 # A program in another project can be shipped, whichever calls it makes and whatever its items are.
 # Its release checks our generic code again for its own types, and with fewer of our claims to help.
-set -eu
-
-package=$PWD
-work=$(mktemp -d)
-trap 'rm -rf "$work"' EXIT
-
-stet new "$work/app" tool empty
-cd "$work/app"
-stet add "$package" local/slots
+. test/support/project.sh
 
 cat > "$work/program.stet" <<'END'
 import local/slots { Row }

@@ -1,14 +1,6 @@
-# Starts another project that imports the package, for the scripts that release a caller.
-# Its release proves our code again for each kind of item, which is slow, so a script keeps to one.
-set -eu
-
-package=$PWD
-work=$(mktemp -d)
-trap 'rm -rf "$work"' EXIT
-
-stet new "$work/app" tool empty
-cd "$work/app"
-stet add "$package" local/slots
+# Writes and releases programs that make the claim that README.md advises, for never_panics*.sh.
+# A release proves our code again for each kind of item, which is slow, so a script keeps to one.
+. test/support/project.sh
 
 # The claim that README.md advises for a function that places items.
 advice='claim never panics except [slots.out_of_ids]'
