@@ -1,6 +1,6 @@
 import slots { ChangePlan, Direction, Move, Refusal, Row, Span }
+import ./support/plans { ending_in, starting_in }
 import ./model { Change, Model, Piece, all_models }
-import ./pictures { ending_in, starting_in }
 
 fn row_of(model: Model) -> Row<Char> {
   var row = Row<Char>.new(model.size)

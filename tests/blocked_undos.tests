@@ -1,23 +1,13 @@
 // An undo whose items are where the plan left them says what's in their way back.
-import slots { ChangePlan, Row }
-import ./pictures { picture_of, row_of }
-
-// Returns the message of an undo that has to be refused, and to change nothing.
-fn refusal_of_undo(edit row: Row<Char>, plan: ChangePlan) -> Text {
-  picture = picture_of(row)
-  row.undo(plan) catch refusal {
-    expect picture_of(row) == picture
-    return "{refusal}"
-  }
-
-  panic("the undo wasn't refused")
-}
+import slots { Row }
+import ./support/pictures { picture_of, row_of }
+import ./support/plans { expect_undo_refused }
 
 test "an item on a dragged item's old slots is in the way, until it's moved" {
   var row = row_of("a....")
   plan = row.drag(0, 3)
   row.place('c', 0)
-  expect refusal_of_undo(edit row, plan) == "an item is in the way"
+  expect_undo_refused(edit row, plan, :on_item)
 
   row.drag(0, 1)
   row.undo(plan)
@@ -28,7 +18,7 @@ test "a wall that a pushed item would cross is in the way" {
   var row = row_of("ab.")
   plan = row.drag(0, 1, :right)
   row.add_wall(2, 0)
-  expect refusal_of_undo(edit row, plan) == "a wall is in the way"
+  expect_undo_refused(edit row, plan, :on_wall)
 }
 
 test "a wall is named before an item, and a stale plan before either" {
@@ -36,14 +26,14 @@ test "a wall is named before an item, and a stale plan before either" {
   plan = row.resize(0, 1)
   row.place('c', 1)
   expect picture_of(row) == "ac.b"
-  expect refusal_of_undo(edit row, plan) == "an item is in the way"
+  expect_undo_refused(edit row, plan, :on_item)
 
   row.add_wall(2)
   expect picture_of(row) == "ac#b"
-  expect refusal_of_undo(edit row, plan) == "a wall is in the way"
+  expect_undo_refused(edit row, plan, :on_wall)
 
   _ = row.remove(0)
-  expect refusal_of_undo(edit row, plan) == "the plan doesn't match the row"
+  expect_undo_refused(edit row, plan, :stale_plan)
 }
 
 test "a wall is named even if the undo would meet an item first" {
@@ -51,7 +41,7 @@ test "a wall is named even if the undo would meet an item first" {
   plan = row.drag(6, 2, :right)
   row.place('c', 1)
   row.add_wall(each(0, 6))
-  expect refusal_of_undo(edit row, plan) == "a wall is in the way"
+  expect_undo_refused(edit row, plan, :on_wall)
 }
 
 test "a wall that only a dragged item would pass isn't in the way" {
@@ -59,14 +49,14 @@ test "a wall that only a dragged item would pass isn't in the way" {
   plan = row.drag(0, 3)
   row.place('c', 0)
   row.add_wall(1, each(0, 1))
-  expect refusal_of_undo(edit row, plan) == "an item is in the way"
+  expect_undo_refused(edit row, plan, :on_item)
 }
 
 test "a second undo doesn't mention a preview" {
   var row = row_of("abc")
   plan = row.drag(0, 2)
   row.undo(plan)
-  expect refusal_of_undo(edit row, plan) == "the plan doesn't match the row"
+  expect_undo_refused(edit row, plan, :stale_plan)
 }
 
 // Each item's way back is as long as the whole push, so looking along each would take too long.

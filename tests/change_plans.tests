@@ -1,5 +1,6 @@
 import slots { ChangePlan, Row, Span }
-import ./pictures { picture_of, row_of, starting_in }
+import ./support/pictures { picture_of, row_of }
+import ./support/plans { starting_in }
 
 test "a drag's plan outlives a change that doesn't affect it" {
   var row = row_of("ab...")

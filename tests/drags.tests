@@ -1,5 +1,6 @@
 import slots { ChangePlan, Direction, Move, Row, Span }
-import ./pictures { picture_of, row_of }
+import ./support/pictures { picture_of, row_of }
+import ./support/plans { steps }
 
 fn dragged(picture: Str, slot: Int, to: Int, prefer: Direction? = none) -> Text {
   var row = row_of(picture)
@@ -9,7 +10,7 @@ fn dragged(picture: Str, slot: Int, to: Int, prefer: Direction? = none) -> Text 
 
 test "a drag reorders a full row" {
   var row = row_of("abcd")
-  expect row.drag(0, 3).moves.map(move => (move.from, move.to)) == [(1, 0), (2, 1), (3, 2)]
+  expect steps(row.drag(0, 3).moves) == [(1, 0), (2, 1), (3, 2)]
   expect picture_of(row) == "bcda"
   expect dragged("aabbb", 0, 2) fails :no_room
   expect dragged("aabbb", 0, 3) == "bbbaa"

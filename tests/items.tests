@@ -1,5 +1,5 @@
 import slots { Refusal, Row, Span }
-import ./pictures { picture_of, row_of }
+import ./support/pictures { picture_of, row_of }
 
 test "an item is found by any of its slots" {
   row = row_of(".AAA#b")

@@ -1,5 +1,5 @@
 import slots { Row }
-import ./pictures { row_of }
+import ./support/pictures { row_of }
 
 test "a spot that can be cleared is its own nearest fit" {
   expect row_of(".ab.").nearest_fit(1, 2) == 1

@@ -1,5 +1,5 @@
 import slots { Move, Plan, Span }
-import ./pictures { picture_of, row_of }
+import ./support/pictures { picture_of, row_of }
 
 test "a preview lists the moves, outermost first, and applying it makes them" {
   var row = row_of(".abCCd.")

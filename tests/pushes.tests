@@ -1,5 +1,5 @@
 import slots { Direction, Row, Span }
-import ./pictures { picture_of, row_of }
+import ./support/pictures { picture_of, row_of }
 
 fn placed(picture: Str, at: Int, width: Int, prefer: Direction) -> Text {
   var row = row_of(picture)

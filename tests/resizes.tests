@@ -1,5 +1,6 @@
 import slots { Direction, Row, Span }
-import ./pictures { picture_of, row_of }
+import ./support/pictures { picture_of, row_of }
+import ./support/plans { steps }
 
 // With no preference, it leaves that argument out.
 fn resized(picture: Str, slot: Int, width: Int, prefer: Direction? = none) -> Text {
@@ -22,7 +23,7 @@ test "an item grows the way that moves the fewest others" {
 
 test "an item grows both ways, and the outermost neighbors move first" {
   var row = row_of(".abcd.")
-  expect row.resize(2, 3).moves.map(move => (move.from, move.to)) == [(1, 0), (4, 5), (3, 4)]
+  expect steps(row.resize(2, 3).moves) == [(1, 0), (4, 5), (3, 4)]
   expect picture_of(row) == "abbbcd"
 }
 

@@ -1,6 +1,6 @@
 // The plan of a drag or a resize is for the very items that it was made for.
 import slots { ChangePlan, Row }
-import ./pictures { picture_of, row_of }
+import ./support/pictures { picture_of, row_of }
 
 fn replace_item(edit row: Row<Char>, slot: Int, name: Char) {
   expect row.remove(slot) is not none

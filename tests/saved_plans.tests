@@ -2,7 +2,7 @@
 // saved the texts here, so they have to go on loading.
 import json { Json }
 import slots { ChangePlan }
-import ./pictures { picture_of, row_of }
+import ./support/pictures { picture_of, row_of }
 
 data Saved is Json { plan: ChangePlan }
 

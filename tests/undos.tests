@@ -1,13 +1,6 @@
-import slots { ChangePlan, Move, Refusal, Row, Span }
-import ./pictures { ending_in, picture_of, row_of }
-
-fn steps(moves: [Move]) -> List<(Int, Int)> { moves.map(move => (move.from, move.to)) }
-
-fn expect_refusal(picture: Str, plan: ChangePlan, refusal: Refusal) {
-  var row = row_of(picture)
-  expect row.undo(ending_in(row, plan)) fails given and given == refusal
-  expect picture_of(row) == picture
-}
+import slots { ChangePlan, Move, Row, Span }
+import ./support/pictures { picture_of, row_of }
+import ./support/plans { expect_undo_refused_in, steps }
 
 test "a reorder is undone" {
   var row = row_of("abcd")
@@ -92,7 +85,7 @@ test "undoing a drag that went nowhere changes nothing" {
 
 test "an undo is stale unless an item fills exactly the slots where each move ended" {
   plan = row_of("aBB...").preview_drag(0, 1, :right)  // It gives `.aBB..`.
-  expect_refusal(
+  expect_undo_refused_in(
     each(".a....", ".ab...", ".abc..", ".aBBB.", ".a.BB.", ".a##.."),
     plan,
     :stale_plan,
@@ -111,26 +104,26 @@ test "an undo doesn't need its plan to be the best one any more" {
 
 test "an undo is blocked if its item's old slots have been taken, or split by a wall" {
   drag = row_of("AA...").preview_drag(0, 3)
-  expect_refusal(each("c..AA", ".c.AA", ".CCAA"), drag, :on_item)
-  expect_refusal(each("#..AA", ".|..AA"), drag, :on_wall)
+  expect_undo_refused_in(each("c..AA", ".c.AA", ".CCAA"), drag, :on_item)
+  expect_undo_refused_in(each("#..AA", ".|..AA"), drag, :on_wall)
 
   shrink = row_of("aaab.").preview_resize(0, 1)
-  expect_refusal("a.cb.", shrink, :on_item)
-  expect_refusal(each("a#.b.", "a|..b.", "a.|.b."), shrink, :on_wall)
+  expect_undo_refused_in("a.cb.", shrink, :on_item)
+  expect_undo_refused_in(each("a#.b.", "a|..b.", "a.|.b."), shrink, :on_wall)
 }
 
 test "an undo is blocked if a pushed item's old slots have been taken, or split by a wall" {
   plan = row_of(".BB..a").preview_drag(5, 2, :right)  // It gives `..aBB.`.
-  expect_refusal(".caBB.", plan, :on_item)
-  expect_refusal(each(".#aBB.", "..|aBB."), plan, :on_wall)
+  expect_undo_refused_in(".caBB.", plan, :on_item)
+  expect_undo_refused_in(each(".#aBB.", "..|aBB."), plan, :on_wall)
 }
 
 test "an undo takes no pushed item across a wall that has been built since" {
   drag = row_of("bc.a").preview_drag(3, 0)  // It gives `abc.`.
-  expect_refusal(each("a|bc.", "ab|c."), drag, :on_wall)
+  expect_undo_refused_in(each("a|bc.", "ab|c."), drag, :on_wall)
 
   growth = row_of(".ab").preview_resize(2, 2)
-  expect_refusal("a|bb", growth, :on_wall)
+  expect_undo_refused_in("a|bb", growth, :on_wall)
 }
 
 test "a dragged item goes back past items and walls that have been added since" {
@@ -163,9 +156,13 @@ test "an undo of an altered plan is refused if it would break a rule" {
     ChangePlan { ..plan, moves: [Move { ..move, from: 3, to: 1 }] },
   )
 
-  expect_refusal(".ab..", mismatched, :stale_plan)
-  expect_refusal(".ab..", blocked, :on_item)
-  expect_refusal(".ab..", ChangePlan { ..plan, moves: [Move { ..move, from: far }] }, :on_wall)
+  expect_undo_refused_in(".ab..", mismatched, :stale_plan)
+  expect_undo_refused_in(".ab..", blocked, :on_item)
+  expect_undo_refused_in(
+    ".ab..",
+    ChangePlan { ..plan, moves: [Move { ..move, from: far }] },
+    :on_wall,
+  )
 }
 
 test "an undo of a damaged plan doesn't both move and widen its item" {
@@ -180,7 +177,7 @@ test "an altered plan takes no item past one that was resized" {
   plan = row.resize(0, 3)
   old_slots = Span { start: 2, width: 1 }
   moves = [Move { from: 0, to: 3, width: 1 }]
-  expect_refusal("aaab", ChangePlan { ..plan, old_slots, moves }, :on_item)
+  expect_undo_refused_in("aaab", ChangePlan { ..plan, old_slots, moves }, :on_item)
 }
 
 unique type Ticket { holder: Text }

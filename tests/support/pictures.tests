@@ -1,6 +1,6 @@
 // Rows as text, for the other tests. A `.` is a vacancy, a `#` is a wall and a `|` is a wall of
 // width 0. A run of one letter is an item.
-import slots { ChangePlan, ItemId, Row }
+import slots { Row }
 
 pub fn row_of(picture: Str) -> Row<Char> {
   var row = Row<Char>.new(picture.size - picture.count("|")), at = 0
@@ -27,22 +27,6 @@ pub fn picture_of(row: Row<Char>) -> Text {
   }
 
   picture
-}
-
-// A plan from another row would be stale just for its ids. This makes it a plan for the items that
-// stand where it starts, as if edits had brought its own items there.
-pub fn starting_in(row: Row<Char>, plan: ChangePlan) -> ChangePlan {
-  ChangePlan { ..plan, item_ids: ids_on(row, [plan.old_slots.start] + plan.moves.map(m => m.from)) }
-}
-
-// The same, for the items that stand where it ends.
-pub fn ending_in(row: Row<Char>, plan: ChangePlan) -> ChangePlan {
-  ChangePlan { ..plan, item_ids: ids_on(row, [plan.new_slots.start] + plan.moves.map(m => m.to)) }
-}
-
-// A slot that has no item gets an id that no item has.
-fn ids_on(row: Row<Char>, starts: [Size]) -> List<ItemId> {
-  starts.map(slot => row.preview_resize(slot, 1).item_ids[0] catch _ { -1 })
 }
 
 expect picture_of(row_of("a.BB|c##.|#d")) == "a.BB|c##.|#d"
