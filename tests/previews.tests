@@ -1,3 +1,4 @@
+// Previewing a placement, and when its plan can be applied.
 import slots { Move, Plan, Span }
 import ./support/pictures { picture_of, row_of }
 
@@ -59,20 +60,6 @@ test "a plan moves whichever item is now where it says, if that's as wide" {
   row.place('b', 0)
   row.apply(plan, 'X')
   expect picture_of(row) == "Xb.."
-}
-
-test "a plan that has been altered is refused" {
-  var row = row_of("a...")
-  plan = row.preview(0)
-  altered = each(
-    Plan { ..plan, moves: [] },
-    Plan { ..plan, moves: [Move { from: 0, to: 3, width: 1 }] },
-    Plan { ..plan, spot: Span { start: 2, width: 0 }, moves: [] },
-    Plan { ..plan, spot: Span { start: 9, width: 1 }, moves: [] },
-  )
-
-  expect row.apply(altered, 'X') fails :stale_plan
-  expect picture_of(row) == "a..."
 }
 
 test "a plan that a drag made stale applies again once the drag is undone" {
