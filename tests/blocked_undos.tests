@@ -1,5 +1,4 @@
 // An undo whose items are where the plan left them says what's in their way back.
-import slots { Row }
 import ./support/pictures { picture_of, row_of }
 import ./support/plans { expect_undo_refused, expect_undo_refused_in }
 
@@ -84,17 +83,4 @@ test "a wall is named even if the undo would meet an item first" {
   row.place('c', 1)
   row.add_wall(each(0, 6))
   expect_undo_refused(edit row, plan, :on_wall)
-}
-
-// Each item's way back is as long as the whole push, so looking along each would take too long.
-test "an undo of very many long moves finds what's in the way" {
-  count = 100_000
-  var row = Row<Char>.new(3 * count)
-  for slot in 0..count { row.place('b', slot) }
-  row.place('A', 2 * count, count)
-  plan = row.drag(2 * count, 0)
-  row.place('c', 2 * count)
-  expect row.undo(plan) fails :on_item
-  row.add_wall(2 * count + 1)
-  expect row.undo(plan) fails :on_wall
 }

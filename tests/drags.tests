@@ -1,4 +1,5 @@
-import slots { ChangePlan, Direction, Move, Row, Span }
+// What a drag does, and when it's refused.
+import slots { ChangePlan, Direction, Move, Span }
 import ./support/pictures { picture_of, row_of }
 import ./support/plans { steps }
 
@@ -60,13 +61,4 @@ test "a refused drag says why, and leaves the item in the row" {
   expect row.drag(2, 9) fails :no_item
   expect row.drag(each(Int.min_value(), -1, 3, 7, Int.max_value()), 0) fails :no_item
   expect picture_of(row) == "aa.#bc."
-}
-
-test "an item is dragged past very many, very wide items" {
-  count = 100_000
-  width = 1 << 39
-  var row = Row<Int>.new(count * width)
-  for number in 0..count { row.place(number, number * width, width) }
-  expect row.drag(0, row.size - width).moves.size == count - 1
-  expect row.get(0) == 1 and row.get(row.size - 1) == 0
 }

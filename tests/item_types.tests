@@ -30,3 +30,9 @@ test "items that can't be copied are put back" {
   row.undo(drag)
   expect row.get(0)?.holder == "Ann" and row.get(1)?.holder == "Bo" and row.get(2) is none
 }
+
+test "an item whose value is none is still an item" {
+  var row = Row<Int?>.new(2)
+  row.place(none, 1)
+  expect row.get(1) is some(none) and row.remove(1) is some(none) and row.get(1) is none
+}

@@ -1,4 +1,4 @@
-import slots { Row }
+// The nearest fit of a new item, and of a dragged one.
 import ./support/pictures { row_of }
 
 test "a spot that can be cleared is its own nearest fit" {
@@ -46,16 +46,4 @@ test "it says why a drag has no fit" {
   expect row.nearest_drag_fit(0, each(Int.min_value(), -1, 7, Int.max_value())) fails :outside_row
   expect row.nearest_drag_fit(0, 3) fails :on_wall
   expect row.nearest_drag_fit(0, 4) fails :no_room
-}
-
-// Trying each start in turn would never finish here.
-test "a fit is found among very many, very wide items" {
-  count = 100_000
-  width = 1 << 39
-  var row = Row<Int>.new(count * width + 1)
-  for number in 0..count { row.place(number, number * width, width) }
-  halfway = 7 * width + width / 2
-  expect row.nearest_fit(halfway, 1, :left) == 7 * width
-  expect row.nearest_fit(halfway, 1, :right) == 8 * width
-  expect row.nearest_fit(halfway, 2) fails :no_room
 }

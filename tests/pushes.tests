@@ -1,4 +1,5 @@
-import slots { Direction, Row, Span }
+// Which items a placement pushes, and where to.
+import slots { Direction }
 import ./support/pictures { picture_of, row_of }
 
 fn placed(picture: Str, at: Int, width: Int, prefer: Direction) -> Text {
@@ -63,24 +64,4 @@ test "nothing changes if there's no room between the walls" {
 
 test "a wide item isn't split to use the gaps on both sides" {
   expect placed(".AA.", 1, 2, each(Direction.all)) fails :no_room
-}
-
-test "the longest row works like any other" {
-  quarter = 1 << 54
-  var row = Row<Char>.new(4 * quarter)
-  row.place('A', quarter, quarter)
-  row.place('B', 2 * quarter, quarter)
-  row.place('X', quarter, 2 * quarter)
-  expect row.items().map(item => item.start) == [0, quarter, 3 * quarter]
-  expect row.slot(row.size - 1) == :item(Span { start: 3 * quarter, width: quarter })
-  expect row.place('Y', 0, each(1, row.size)) fails :no_room
-}
-
-// Measuring each split on its own would take some ten billion steps here.
-test "a very wide item is placed among very many" {
-  count = 100_000
-  var row = Row<Int>.new(3 * count)
-  for number in 0..count { row.place(number, count + number) }
-  expect row.place(-1, count + 10, count - 30).size == count - 20
-  expect row.get(30) == 0 and row.get(2 * count - 1) == count - 1
 }

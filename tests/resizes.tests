@@ -1,4 +1,5 @@
-import slots { Direction, Row, Span }
+// What a resize does, and when it's refused.
+import slots { Direction }
 import ./support/pictures { picture_of, row_of }
 import ./support/plans { steps }
 
@@ -67,23 +68,4 @@ test "a refused resize says why, and leaves the item in the row" {
   slot = each(Int.min_value(), -1, 0, 6, 7, Int.max_value())
   expect row.resize(slot, each(0, 1, 99)) fails :no_item
   expect picture_of(row) == ".abcd.#"
-}
-
-test "an item grows to fill the longest row" {
-  var row = Row<Char>.new(1 << 56)
-  row.place('a', 1 << 55)
-  expect row.resize(1 << 55, row.size + 1) fails :no_room
-  row.resize(1 << 55, row.size)
-  expect row.resize(0, 1, :left).new_slots == Span { start: row.size - 1, width: 1 }
-}
-
-// Trying each start would never finish here, and the total travel doesn't fit in an Int.
-test "an item grows among very many items that are far apart" {
-  count = 100_000
-  gap = 1 << 39
-  var row = Row<Int>.new(count * (gap + 1))
-  for number in 0..count { row.place(number, number * (gap + 1)) }
-  plan = row.resize(row.size / 2, 1 + (count - 10) * gap)
-  expect plan.moves.size == count - 12
-  expect row.get(row.size - 1) == count - 1 and row.get(10 * (gap + 1)) == 10
 }

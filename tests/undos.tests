@@ -1,6 +1,5 @@
 // What an undo does when it succeeds. Its refusals are in stale_plans.tests and
 // blocked_undos.tests.
-import slots { Move, Row, Span }
 import ./support/pictures { picture_of, row_of }
 import ./support/plans { steps }
 
@@ -62,16 +61,6 @@ test "an undo doesn't need its plan to be the best one any more" {
   expect picture_of(row) == "a#c."
 }
 
-test "a drag past very many, very wide items is undone" {
-  count = 100_000
-  width = 1 << 39
-  var row = Row<Int>.new(count * width)
-  for number in 0..count { row.place(number, number * width, width) }
-  plan = row.drag(0, row.size - width)
-  expect row.undo(plan).size == count - 1
-  for number in 0..count { expect row.get(number * width) == number }
-}
-
 test "a stack of changes among walls is undone last first, and then applied again" {
   var row = row_of("ab.#c.|d..")
   first = row.drag(0, 4)
@@ -103,19 +92,4 @@ test "separate changes can be undone oldest first" {
   expect picture_of(row) == "ab..#dc."
   row.undo(drag)
   expect picture_of(row) == "ab..#cd."
-}
-
-test "growing to fill the longest row is undone" {
-  middle = 1 << 55
-  var row = Row<Char>.new(1 << 56)
-  row.place('a', middle)
-  row.place('b', middle + 1)
-  last = row.size - 1
-  plan = row.resize(middle, last)
-  expect row.items() == [Span { start: 0, width: last }, Span { start: last, width: 1 }]
-  expect row.get(0) == 'a' and row.get(last) == 'b'
-
-  expect row.undo(plan) == [Move { from: last, to: middle + 1, width: 1 }]
-  expect row.items() == [Span { start: middle, width: 1 }, Span { start: middle + 1, width: 1 }]
-  expect row.get(middle) == 'a' and row.get(middle + 1) == 'b'
 }

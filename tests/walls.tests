@@ -1,4 +1,6 @@
+// Building and listing walls.
 import slots { Row, Span }
+import ./support/pictures { picture_of, row_of }
 
 test "walls are listed from left to right" {
   var row = Row<Text>.new(8)
@@ -16,6 +18,12 @@ test "a wall can't be built on or inside another" {
   row.add_wall(6, 0)
   expect row.add_wall(5, 2) fails :on_wall
   expect row.walls().size == 2
+}
+
+test "a wall can't be built on or through an item" {
+  var row = row_of(".AA.")
+  expect row.add_wall(2, each(0, 1, 2)) fails :on_item
+  expect picture_of(row) == ".AA."
 }
 
 test "a wall of width 0 adds nothing at an end of the row, or where there's one already" {
