@@ -1,11 +1,15 @@
 # slots
 
-A row of numbered slots whose vacancies mean something, for preset banks, launcher pages and shelf
-plans. You place items of any type and width among fixed walls. If the spot is taken, the row finds
-the push (left, right or both ways) that moves the fewest items, and shows you the moves before you
-apply them. You can drag or resize an item in the same way, and undo either.
+This package keeps a row of numbered slots whose vacancies mean something, as they do in a preset bank,
+a launcher page or a shelf plan. You place items of any type and width among fixed walls. If the spot is
+taken, the row finds the push (left, right or both ways) that moves the fewest items, and shows you the
+moves before you apply them. You can drag or resize an item in the same way, and undo either.
 
-Add it to a Stet project with `stet add PATH/TO/THIS/FOLDER local/slots`.
+## An example
+
+Add the package to a Stet project with `stet add PATH/TO/THIS/FOLDER local/slots`. This program makes
+room for a wide item, and then drags, resizes and undoes. In its comments, a dot is a vacancy and `#`
+is a wall.
 
 ```stet
 import local/slots { Row }
@@ -43,40 +47,61 @@ Bass: no push can clear those slots
 Organ: 3 -> 2
 ```
 
-demo/main.stet draws a shelf as it fills up: `stet build demo/main.stet -o tmp/demo && tmp/demo`.
+For a longer example, `stet build demo/main.stet -o tmp/demo && tmp/demo` draws a shelf as it fills up.
 
-## Calls
+## The calls
 
-Slots are numbered from 0. If you leave them out, a new item's or wall's `width` is 1, and `prefer` is
-`:right`, except that a drag to the right prefers to push `:left`, back toward where it came from.
+Slots are numbered from 0, and you name an item by any slot that it fills. A new item or wall is 1 wide
+unless you give a `width`. `prefer` settles a tie, and is `:left` or `:right`. If you leave it out it's
+`:right`, except that a drag to the right pushes `:left`, back toward where it came from.
 
 | Call | What it does |
 |-|-|
 | `Row<T>.new(size)` | Makes a row of vacant slots. |
-| `add_wall(at, width)` | Builds a wall on vacant slots. One of width 0 stands just before slot `at`, like a page break. |
+| `add_wall(at, width)` | Builds a wall on vacant slots. One of width 0 stands just before slot `at`, like a page break. At an end of the row, or where there's one already, that succeeds and adds nothing. |
 | `preview(at, width, prefer)` | Returns a `Plan`, whose `moves` would clear those slots. |
 | `apply(plan, value)` | Makes the plan's moves, and puts the item on its spot. |
 | `place(value, at, width, prefer)` | Does both, and returns the moves. |
-| `nearest_fit(at, width, prefer)` | Returns the nearest start where the item can be placed, between the same walls as slot `at`. A tie goes the way that you `prefer`. |
-| `preview_drag(slot, to, prefer)` | Returns a `ChangePlan` that would make the item on a slot start at `to`. |
-| `preview_resize(slot, width, prefer)` | Returns a `ChangePlan` that would give the item on a slot that width. |
+| `nearest_fit(at, width, prefer)` | Returns the nearest start where the item can be placed, between the same walls as slot `at`. |
+| `preview_drag(slot, to, prefer)` | Returns a `ChangePlan` that would make an item start at `to`. |
+| `preview_resize(slot, width, prefer)` | Returns a `ChangePlan` that would give an item that width. |
 | `apply_change(plan)` | Lifts the item from the plan's `old_slots`, makes its `moves`, and puts the item on its `new_slots`. |
 | `drag(slot, to, prefer)`, `resize(slot, width, prefer)` | Preview and apply in one call, and return the plan. |
-| `nearest_drag_fit(slot, to, prefer)` | Returns what `nearest_fit` would from `to`, for the item on a slot, in the row without it. |
+| `nearest_drag_fit(slot, to, prefer)` | Returns what `nearest_fit` would from `to`, for an item, in the row without it. |
 | `undo(plan)` | Takes back a drag or a resize that was carried out, and returns the other items' moves. |
 | `get(slot)` | Returns the item on a slot, which you can change in place. |
-| `remove(slot)` | Takes out the item on a slot, and leaves a gap. |
+| `remove(slot)` | Takes out the item on a slot and returns it, which leaves a gap. |
 | `slot(slot)` | Says whether a slot is `:vacant`, or part of an `:item(span)` or a `:wall(span)`. |
 | `items()`, `walls()` | List their spans, from left to right. |
 
-**Ties.** Of the pushes that move the fewest items, you get the one that sends the most of them the
-way that you `prefer`, `:left` or `:right`. A wide item counts as one, and distance doesn't count.
+## Releasing your program
 
-**A drag** lifts its item out, so it alone may pass other items and walls. The push, or the refusal, is
-what placing it would give in the row without it. Nothing moves just to close the gap that it leaves.
+`stet add` reports unproved guards in this package. The package's claims rule them out, but your release
+only proves the claims that it needs. To have it do so for your own type of item, write
+`claim never panics` in your function that makes the calls. If that places items, write
+`claim never panics except [slots.out_of_ids]`, whichever other calls it makes. The stricter
+`must not panic` rejects most of the calls even so.
+
+Reading an item through `get` leaves your release nothing to prove. Changing one in place has it prove
+the row's claims again, and in a function with dozens of calls it may give up, even if you claim nothing.
+If so, make the change in a small function of its own, which needs no claim:
+`if edit row.get(slot) is some(item) { item = value }`.
+
+## The rules
+
+### Making room
+
+**A placement** puts its item on exactly the slots that you chose, and pushes others no further than they
+have to go. A *legal* push keeps the items in order, takes none across a wall, and moves no wall. Of the
+legal pushes that move the fewest items, you get the one that sends the most of them the way that you
+prefer. A wide item counts as one, and distance doesn't count.
+
+**A drag** lifts its item out, so it alone may pass other items and walls. It keeps its width, and the
+push or the refusal is what placing it would give in the row without it. Nothing moves just to close the
+gap that it leaves.
 
 **A resize** leaves every neighbor on its own side. A shrinking item gives up slots on the side that you
-`prefer`, and nothing else moves. A growing item keeps all of its slots, and spreads left, right or both
+prefer, and nothing else moves. A growing item keeps all of its slots, and spreads left, right or both
 ways, by these tests in order:
 
 1. The fewest other items move.
@@ -84,54 +109,73 @@ ways, by these tests in order:
 3. They travel the fewest slots in total.
 4. The item reaches furthest the preferred way.
 
-**An undo** lifts the item from the plan's `new_slots`, makes the plan's moves turned around, last first,
-and puts the item on its `old_slots`. Nothing else moves, so it needn't be the latest change. It's stale
-unless each of the plan's items is exactly where the plan leaves it, at that width. Otherwise it's blocked
-if something is now in the way: nothing may land on an item or a wall, and only a dragged item may pass
-one, even a wall of width 0. The refusal is `:on_wall` if a wall blocks any item's way back, and
-`:on_item` if only items do. Placing and removing have no undo.
+Asking for the start or the width that an item already has succeeds, and changes nothing.
 
-A damaged plan is also stale if its old and new slots differ in width, and the narrower don't lie within
-the wider. But `undo` can't detect every alteration. If you change a drag's old slots to any that are
-clear and as wide, for example, it takes the item there.
+**Moves** each have a `from`, a `to` and a `width`, and a preview lists those to the left first. If you
+make them one at a time in the order given, on a real shelf or a device, no item ever lands on another.
+A `ChangePlan` or an undo lists only the other items' moves, so lift its item out before them, and put it
+down afterward.
 
-**Moves** each have a `from`, a `to` and a `width`. Make them one at a time in the order given, on a
-real shelf or a device, and no item ever lands on another. A `ChangePlan` or an undo lists only the
-other items' moves, so lift its item out before them, and put it down afterward.
+### Plans
+
+A plan applies exactly when a preview of the same request would give that plan now. Otherwise it's
+*stale*, and you have to preview again.
 
 **A placement's plan** names positions and not items. If you replace an item with another of the same
 width, an earlier plan still applies, and moves the new one.
 
-**A drag's or a resize's plan** is for the very items that it was made for: the one that's dragged or
-resized, and each that it pushes. Its `item_ids` name them. Applying it is stale unless each is where the
-plan found it, and a preview would still give the same moves. Undoing it is stale unless each is where the
-plan leaves it. It doesn't matter how they got there, so you can undo after unrelated edits, and redo by
-applying the plan again. A double click on either moves nothing twice.
+**A drag's or a resize's plan** is for the very items that its `item_ids` name: the one that's dragged or
+resized, and each that it pushes. So each has to be where the plan found it, though it doesn't matter how
+it got there. An item stays the same item when it's pushed, dragged or resized, or its value is changed
+in place. Two items with equal values are different items, and one that's removed and placed again is a
+new one. You can save this kind of plan as a field of your own JSON record.
 
-An item stays the same item when it's pushed, dragged or resized, or its value is changed in place. Two
-items with equal values are different items, and one that's removed and placed again is a new one.
+### Undoing
 
-A plan is only meant for the row that gave it, and for later copies of that row. Any other row, even one
-that you rebuilt to look the same, uses the same ids for other items. It can't tell that the plan isn't
-its own, and may move them.
+An undo lifts the item from the plan's `new_slots`, makes the plan's moves turned around, last first, and
+puts the item on its `old_slots`. Nothing else moves, so it needn't be the latest change, and you can redo
+it by applying the plan again. A double click on an undo or a redo moves nothing twice.
 
-**A call that's refused** leaves the row as it was, and fails with the first `Refusal` here that
-applies. `apply` and `apply_change` only ever give the last, and `undo` checks for that first. A nearest
-fit needs only the slot that you aim at to be in the row and off a wall. `place` and `apply` don't hand
-back an item that they refuse. So if yours can't be copied, `preview` first, and `apply` before the row
-changes. A drag, a resize or an undo never copies or drops its item.
+- **It's stale** unless each of the plan's items is exactly where the plan leaves it, at that width. It's
+  also stale if no drag or resize could have had the plan's slots: the old ones are empty or outside the
+  row, or the old and the new differ in width and the narrower don't lie within the wider.
+- **Otherwise it's blocked** if something is now in the way. Nothing may leave the row or land on an item
+  or a wall, and only a dragged item may pass one, even a wall of width 0. A hand-made plan is also
+  refused if it moves an item twice, or to where it already is.
+
+### Refusals
+
+A call that's refused leaves the row as it was, and fails with the first `Refusal` here that applies.
+`apply` and `apply_change` only ever give the last, and `undo` checks for that first. A nearest fit needs
+only the slot that you aim at to be in the row and off a wall.
 
 | Refusal | Why |
 |-|-|
 | `:no_item` | The slot that should name an item is vacant, on a wall or outside the row. |
 | `:too_narrow` | An item's width is under 1, or a wall's is under 0. |
 | `:outside_row` | The slots aren't all in the row. A resize gives `:no_room` instead. |
-| `:on_wall` | The slots include a wall, or lie across one. A resize gives `:no_room` instead. For `undo`, a wall blocks an item's way back. |
-| `:on_item` | A new wall would stand on an item. Walls don't push. For `undo`, only items block the way back. |
-| `:no_room` | No push clears those slots. Either the walls have too few vacancies between them, or a wide item fits on neither side, and then `nearest_fit` finds a spot that works. An item can't grow by more than the vacancies between its walls. |
-| `:stale_plan` | A preview would no longer give this plan. Preview again. For `undo`, one of the plan's items isn't where the plan leaves it, or no drag or resize could have had its slots. |
+| `:on_wall` | The slots include a wall, or lie across one. A resize gives `:no_room` instead. For `undo`, a wall blocks some item's way back. |
+| `:on_item` | A new wall would stand on an item, since walls don't push. For `undo`, only items block the way back. |
+| `:no_room` | The walls have too few vacancies between them for the item, or for what it would gain by growing. A placement or a drag also has no room if a wide item fits on neither side of the spot, and then a nearest fit finds one that works. |
+| `:stale_plan` | The plan is stale, as described under Plans and Undoing. |
 
-**Speed.** Memory depends on the number of items and walls, and not on the row's size. `get` and
+## Limits
+
+- `new` panics if the size is negative or over 2^56. A row also panics when it runs out of ids for new
+  items, which takes 2^63 - 1 placements.
+- Placing and removing have no undo, and a wall can't be taken down.
+- A row can't be compared with `==` or saved as JSON. Rebuild one from `items()`, `get` and `walls()`.
+- A plan is only meant for the row that gave it, and for later copies of that row. Any other row, even
+  one that you rebuilt to look the same, uses the same ids for other items. It can't tell that the plan
+  isn't its own, and may move them.
+- `undo` can't detect every alteration of a plan. If you change a drag's old slots to any that are clear
+  and as wide, for example, it takes the item there.
+- `place` and `apply` don't hand back an item that they refuse. So if yours can't be copied, `preview`
+  first, and `apply` before the row changes. A drag, a resize or an undo never copies or drops its item.
+
+## Speed
+
+Memory depends on the number of items and walls, and not on the row's size. `get` and
 `slot` are binary searches, and the other calls take at most linear time, though `undo` adds a binary
 search for each move. Previewing or applying a push of a million items takes about 0.1 s, for a drag, a
 resize or an undo too. Those three take time for every item and wall in the row, even if nothing moves.
@@ -148,116 +192,64 @@ even a wall of width 0. So the order matters in a long row:
 
 ## What's proved
 
-A *legal* push keeps the items in order, takes none across a wall, and moves no wall.
+- **The row is always sound.** Items and walls never overlap, or stick out of the row. No two items share
+  an id, a new item gets one that the row has never used, and an item keeps its own when it's moved or
+  resized.
+- **No call panics,** apart from the two cases under Limits, and the search for a push always ends.
+- **A refusal changes nothing,** and is the one that the rules give, though the blame for an undo's
+  `:on_item` is only tested.
+- **Room is found whenever there's a legal way.** A placement, a drag or a resize leaves the items where
+  the rules under Making room say, and no legal way would have been better by those rules.
+- **A nearest fit works,** and no start that works between the same walls is nearer. A tie goes the way
+  that you prefer.
+- **A preview is for what you asked,** and its moves can be made one at a time. Each finds its item where
+  it says, none lands on or passes anything, and no item moves twice.
+- **A plan is accepted exactly when the rules say,** and then just its moves are made. The item lands on
+  exactly its slots. The others keep their values, widths and order, none crosses a wall, and no wall
+  moves. `drag` and `resize` answer just as their previews do.
+- **Undoing straight after a drag or a resize succeeds,** and leaves the row exactly as it was, values
+  included. A later undo succeeds exactly when it's neither stale nor blocked, and does what's said under
+  Undoing.
+- **A `ChangePlan` moves only its own items,** whether it's applied or undone. Doing either twice running
+  is stale, unless its old and new slots are the same. However it's altered, its undo only lets the item
+  keep its width, or only gain slots, or only lose them.
+- **The other calls do as their table says.** A new row is empty, and `get`, `slot`, `items` and `walls`
+  report just what's there. `add_wall` builds where you asked and disturbs nothing, `remove` takes out
+  only its item, and assigning through `get` changes only that item's value.
 
-**Every call**
+The claims are on the calls in slots.stet and rearrange.stet, and those about several calls are in
+proved.stet. Their terms are defined in terms.stet and layout/rules.stet.
 
-- Items and walls never overlap, or stick out of the row.
-- No two items share an id, and a new item gets one that the row has never used. An item keeps its id
-  when it's pushed, dragged or resized, or when that's undone.
-- A call that's refused leaves the row as it was, and gives the refusal that's described under Calls.
-- The search for a push always ends, and no call panics, unless you pass `new` a size that's negative
-  or over 2^56, or a row runs out of ids for new items. That takes 2^63 - 1 placements.
-
-**Placing**
-
-- A preview's plan is for the slots that you asked for, and its moves clear them. No item is moved
-  twice, or further than it has to go.
-- If you make those moves one at a time in the order given, each finds its item where it says, and no
-  item lands on or passes another item or a wall.
-- `preview` and `place` succeed exactly when a legal push can clear the slots. No other legal push moves
-  fewer items, or as few with more of them in the preferred direction.
-- `apply` accepts a plan exactly when a preview would give that plan now, so it accepts a fresh one.
-- `place` and `apply` make just the moves that are listed, and put the item on exactly the chosen slots.
-  The other items keep their values, widths and order, none crosses a wall, and no wall moves.
-- `place` accepts the start that `nearest_fit` gives, which is between the same walls as your slot. No
-  start there that works is nearer, and a tie goes the way that you prefer. There's no room exactly when
-  those walls have fewer vacancies between them than the item's width.
-
-**Dragging and resizing**
-
-- A plan has the item's old slots, and the start or the width that you asked for. A drag keeps the width.
-  Its ids are those of that item, and of each that it pushes.
-- A drag's moves, refusal and nearest fit follow the rules for placing the item in the row without it.
-  With no preference, its push prefers left exactly when the drag is to the right.
-- A shrinking item gives up slots on the preferred side, and nothing moves.
-- A growing item keeps its old slots, and every item and wall stays on its own side of it. Once it's
-  lifted, the moves can be made one at a time, and clear its new slots.
-- No legal way to grow does better on the four tests of a resize. There's no room exactly when the item's
-  walls have fewer vacancies between them than it would gain, and never when there's a legal way.
-- `apply_change` accepts an earlier preview exactly when the same request would give that plan now.
-  `drag` and `resize` carry out just the plan that their preview gives, or give its refusal.
-- Carrying out a plan puts the item's value on exactly the new slots, and makes just the moves that are
-  listed. The other items keep their values, widths and order, none crosses a wall, and no wall moves.
-- A plan is accepted only if each of its items is where it found them, and no other item moves. Applying
-  it twice running is stale, unless its old and new slots are the same.
-- Asking for the start or the width that the item already has succeeds, and changes nothing.
-
-**Undoing**
-
-- Undoing straight after `drag`, `resize` or `apply_change` succeeds, and leaves the row exactly as it
-  was, values included.
-- A later undo succeeds exactly when the plan's items are just where it left them, and each has a clear
-  way back. None may leave the row or land on an item or a wall, and only a dragged item may pass one.
-  A hand-made plan is also refused if it moves an item twice or to where it already is, or has a width
-  of 0, or has slots that no drag or resize could have had.
-- It's stale exactly when one of those items isn't there, or the plan's old slots are empty, outside the
-  row or impossible for a drag or a resize. Otherwise it gives `:on_wall` exactly when a wall is on an
-  item's way back. Any other refusal is `:on_item`, and that an item really is to blame is only tested.
-- An undo moves the item on the plan's new slots to its old ones, and the item where each move ended to
-  where that move began. These are the plan's own items. They keep their values, and no other item or
-  wall changes.
-- However a plan is altered, its item keeps its width, or only gains slots, or only loses them.
-- Straight after an undo that succeeds, a second is stale, unless the old and new slots are the same.
-- It returns the plan's moves turned around, last first.
-
-**The other calls**
-
-- A new row is empty. `get` and `slot` say what's on a slot, and `items` and `walls` list each item or
-  wall once, from left to right.
-- `add_wall` builds exactly where it was asked to, and disturbs nothing. It adds no wall of width 0 at an
-  end of the row, or where there's one already.
-- Assigning through `get` changes only that item's value. `remove` returns what `get` would have, and
-  takes out only that item.
-
-The claims are in slots.stet and rearrange.stet, and their terms are defined in terms.stet and
-layout/rules.stet. Those about several calls are in proved.stet.
-
-**Where the proofs stop.** Each is checked for rows of Int, of Text or of both, though the code that
-finds and makes a push never sees an item's value. They assume the standard library's claims, and that
-memory doesn't run out. The claims use the code's own `end()`, which is `start + width`.
-
-`stet add` reports unproved guards in this package. The claims rule them out, but a program's release
-only proves the claims that it needs. To have it do so for your own type of item, write
-`claim never panics` in your function that makes the calls. If it places items, write
-`claim never panics except [slots.out_of_ids]`, whichever other calls it makes. The stricter
-`must not panic` rejects most of the calls even so.
-
-Reading an item through `get` leaves your release nothing to prove. Changing one in place has it prove
-the row's claims again, and in a function with dozens of calls it may give up, even if you claim nothing.
-If so, make the change in a small function of its own, which needs no claim:
-`if edit row.get(slot) is some(item) { item = value }`.
+Each proof is checked for rows of Int, of Text or of both, though the code that finds and makes a push
+never sees an item's value. The proofs assume the standard library's claims, and that memory doesn't run
+out. The claims use the code's own `end()`, which is `start + width`.
 
 ## What's only tested
 
-- That a program in another project can be released, with the example above or with every call on six
-  kinds of item.
-- That such a program can be released with the claim above. Every public call is tried with any row and
-  arguments, for one type of the program's own, both just after placing and after dozens of calls.
-  Examples cover text, items that can't be copied, and a function that places nothing.
-- The defaults for `width` and `prefer`, apart from that of a drag's push, and the refusals' messages.
-- That a plan outlives an unrelated change, and that a placement's outlives a change of item.
-- That an item whose value is changed in place is still the same item to a plan.
-- That the moves to the left come before those to the right.
-- That a push, a fit, a drag, a resize or an undo among 100,000 items finishes within a test's time
-  limit, and so do filling and emptying a million slots in the fast order. Nothing checks the rest of
-  what's said under Speed.
+- A program in another project can be released with the example above, with every call on six kinds of
+  item, or with some claims of its own.
+- The advice under Releasing your program works. Every public call is tried with any row and arguments,
+  for one type of the program's own, both just after placing and after dozens of calls. Examples cover
+  text, items that can't be copied, and a function that places nothing.
+- The defaults for `width` and `prefer` and the refusals' messages are right. Only the default of a
+  drag's push is proved.
+- A preview lists its moves to the left first.
+- A plan outlives an unrelated change, a placement's outlives a change of item, and an item whose value
+  is changed in place is still the same item to a plan.
+- A plan can be saved as JSON and read back, and one that has been undone can be applied again.
+- When an undo gives `:on_item`, an item really is to blame. That no wall is in the way is proved.
+- A push, a fit, a drag, a resize or an undo among 100,000 items finishes within a test's time limit, and
+  so do filling and emptying a million slots in the fast order. Nothing checks the rest of what's said
+  under Speed.
 
 The tests also have a model that tries every arrangement, and shares no code with the package or its
-claims. Answers and refusals are compared with it for every placement and new wall in every row of up
-to 5 slots with walls up to 2 wide, and for every placement in up to 8 slots with no walls.
-Drags and both nearest fits are compared on such rows of 5 slots and of 7, and resizes on those of 5 and
-of 8. Each of those drags and resizes is then undone, and every plan from a row of 5 slots is undone in
-every row of 4 or 5 with walls up to 1 wide. The model also follows each plan's own items through every
-series of up to 3 more calls in a row of 3 slots, and of 2 more in a row of 4, and checks applying and
-undoing it after each.
+claims. Answers and refusals are compared with it in these cases:
+
+| Calls | Rows |
+|-|-|
+| Every placement and new wall | Every row of up to 5 slots, with walls up to 2 wide |
+| Every placement | Every row of up to 8 slots with no walls |
+| Every drag and its undo, and both nearest fits | Every row of 5 slots with such walls, and of 7 with none |
+| Every resize and its undo | Every row of 5 slots with such walls, and of 8 with none |
+| The undo of every plan from a row of 5 slots with no walls | Every row of 4 or 5 slots, with walls up to 1 wide |
+| Applying and undoing a plan after every series of further calls | Up to 3 more calls in a row of 3 slots, and 2 more in a row of 4 |
