@@ -184,6 +184,7 @@ pub fn Row.apply(edit self, plan: Plan, take value: T) fails Refusal {
   push_and_insert(edit @blocks, plan.spot, push)
   @entries.insert(push.split, Entry { id, value })
 
+  // The push was legal, and has left the blocks where its moves would.
   proof push_proofs.push_makes_room(old @blocks, plan.spot, push, plan.moves)
   proof turn_proofs.moves_work_in_turn(old @blocks, plan.spot, push, plan.moves)
 }

@@ -115,6 +115,8 @@ pub proof fn fit_can_be_cleared(
   packed = range_list(0, blocks.size).map(i => packed_block(blocks, left, right, split, spot, i))
   neighbors_give_order(packed)
   prove packed[split - 1].end() <= start and start + width <= packed[split].start
+
+  // This is the way to clear the spot that `can_clear` asks for.
   prove is_clearing(blocks, packed, spot)
 }
 

@@ -24,8 +24,10 @@ pub fn make_moves(before: [Block], moves: [Move]) -> List<Block>? {
 
   var blocks = copy before
   for turn, move in moves {
-    // The moves so far have passed their checks, and have been made.
+    // The moves so far have been made.
     invariant blocks == after_moves(before, moves[..turn]) and is_rearranged(before, blocks)
+
+    // Each of them passed its checks.
     invariant works_so_far(before, moves, turn)
 
     prove if can_each_be_made_once(before, moves) {

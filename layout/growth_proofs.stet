@@ -84,6 +84,7 @@ proof fn stays_clear(blocks: [Block], other: [Block], item: Span, split: Int, sp
 
   // The same goes for the right.
   prove every i in split..other.size { other[i].start >= packed_start(blocks, spot, split, i) } by {
+    // Those between the spot and this block have to fit there.
     blocks_need_room(blocks, other, split, i)
   }
 }
@@ -129,7 +130,7 @@ proof fn passes_the_tests(
   claim grows_as_well(blocks, after, chosen.spot, other, rival.spot, prefer)
 
   outcome_is_counted(blocks, after, chosen, :left)
-  outcome_is_counted(blocks, after, chosen, :right)
+  outcome_is_counted(blocks, after, chosen, :right)  // The tests count both directions.
 
   // The other way moves at least the items that its push does.
   counts_a_range(blocks, other, :left, rival.push.first, rival.push.split)

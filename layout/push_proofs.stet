@@ -26,6 +26,8 @@ pub proof fn push_makes_room(before: [Block], spot: Span, push: Push, listed: [M
 
   after = after_moves(before, listed)
   moves_work_in_turn(before, spot, push, listed)
+
+  // The blocks are in order, so if the nearest two are clear of the spot, they all are.
   prove after[push.split - 1].end() <= spot.start and spot.end() <= after[push.split].start
   push_clears_the_spot(before, after, spot, push)
   push_makes_its_moves(before, after, spot, push, listed)

@@ -56,7 +56,10 @@ fn left_reaches(blocks: [Block], spot: Span, run: Run) -> List<Size> {
   var firsts: List<Size> = [run.low], first = run.low
   var edge: Int = spot.start  // Where the moved items start, once they're packed against the spot.
   for index in run.low..run.high {
+    // There's an entry for each split so far.
     invariant firsts.size == index - run.low + 1
+
+    // Each says how far that split's push reaches.
     invariant every n, reach in firsts { reaches_left(blocks, spot, run.low + n, reach) }
     invariant reaches_left(blocks, spot, index, first)
     invariant edge == spot.start - (filled(blocks, index) - filled(blocks, first))
@@ -91,7 +94,10 @@ fn right_reaches(blocks: [Block], spot: Span, run: Run) -> List<Size> {
   var lasts: List<Size> = [run.high], last = run.high
   var edge = spot.end()
   for index in reverse run.low..run.high {
+    // There's an entry for each split so far.
     invariant lasts.size == run.high - index + 1
+
+    // Each says how far that split's push reaches.
     invariant every n, reach in lasts { reaches_right(blocks, spot, run.high - n, reach) }
     invariant reaches_right(blocks, spot, index, last)
     invariant edge == packed_start(blocks, spot, index, last)
@@ -103,6 +109,8 @@ fn right_reaches(blocks: [Block], spot: Span, run: Run) -> List<Size> {
 
       if blocks[last].is_wall {
         prove every n in 0..index + 1 { filled(blocks, index - n) <= filled(blocks, index) }
+
+        // Sending any more items right would push this wall too.
         prove every split in run.low..index + 1 { must_move(blocks, spot, split, last) } by {
           blocks_need_room(blocks, blocks, split, index)
         }

@@ -56,6 +56,7 @@ proof fn turns_are_taken(before: [Block], spot: Span, push: Push, listed: [Move]
     prove every i in 0..now.size {
       is_named_by(now[i], listed[turns - 1]) == (i == mover(push, turns - 1))
     } by {
+      // The earlier turns have kept the blocks in order.
       stays_in_order(before, now, spot, push, turns - 1)
     }
   }
