@@ -13,7 +13,8 @@ fn lifted(blocks: [Block], index: Size) -> List<Block> {
   others
 }
 
-// Takes on the blocks in which the item from index `from` is now at `to`, and has its entry follow.
+// Makes these the row's blocks. The item that was at index `from` is at `to` among them, so its
+// entry follows it there.
 fn Row.put_down(edit self, take blocks: List<Block>, from: Size, to: Size) {
   proved require from < @blocks.size and not @blocks[from].is_wall
   proved require is_layout(blocks) and 0 < to < blocks.size - 1 and not blocks[to].is_wall

@@ -108,12 +108,8 @@ fn right_reaches(blocks: [Block], spot: Span, run: Run) -> List<Size> {
       invariant edge == packed_start(blocks, spot, index, last)
 
       if blocks[last].is_wall {
-        prove every n in 0..index + 1 { filled(blocks, index - n) <= filled(blocks, index) }
-
         // Sending any more items right would push this wall too.
-        prove every split in run.low..index + 1 { must_move(blocks, spot, split, last) } by {
-          blocks_need_room(blocks, blocks, split, index)
-        }
+        prove every split in run.low..index + 1 { must_move(blocks, spot, split, last) }
 
         return lasts
       }
